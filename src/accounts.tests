@@ -1,0 +1,33 @@
+import keys
+import server/scenarios { anonymous }
+import ./scene { add_person, admin, with_server }
+
+with scenarios
+with Keys, keys.KeyChecks = scene.fake_keys()
+
+test "only the admin manages accounts" {
+  with_server(() => {
+    expect anonymous().get("/accounts").status() == 401
+    for role in ["reader", "contributor", "reviewer"] {
+      person = add_person(role, role)
+      expect person.get("/accounts").status() == 403
+      expect person.post("/accounts", `{"name":"eve","role":"admin"}`).status() == 403
+      expect person.post("/accounts/1/token", "").status() == 403
+      expect person.delete("/accounts/1/token").status() == 403
+    }
+
+    expect admin().get("/accounts").json_at("items.3")
+      == `{"id":4,"name":"reviewer","role":"reviewer"}`
+  })
+}
+
+test "a token stops working once it's replaced or revoked" {
+  with_server(() => {
+    (ann, bo) = (add_person("ann", "admin"), add_person("bo", "admin"))
+    expect ann.get("/accounts").status() == 200 and bo.get("/accounts").status() == 200
+    expect admin().post("/accounts/2/token", "").status() == 201
+    expect admin().delete("/accounts/3/token").status() == 204
+    expect ann.get("/accounts").status() == 401 and bo.get("/accounts").status() == 401
+    expect admin().post("/accounts/9/token", "").status() == 404
+  })
+}
