@@ -5,9 +5,10 @@ import json { Json }
 import keys
 import sql { Row }
 import server/auth
-import server/http { Staff }
+import server/http { SignedIn, Staff }
 import server/row_ids { Id }
 import server/tables
+import server/verbs { HasRole }
 
 // ## Callers
 
@@ -17,7 +18,16 @@ pub type Role = reader | contributor | reviewer | admin
 pub Role is Json
 pub Role is Row
 
+const contributor_rank = 1
+expect contributor_rank == Int(Role.contributor)
+
+pub type Reader = SignedIn<Text>
+pub type Contributor = HasRole<Text, contributor_rank>
 pub type Admin = Staff<Text>
+
+pub fn account_id(caller: Reader) -> Int {
+  caller.id.to_int() else panic("sign_in only gives out accounts' ids")
+}
 
 // The first migration adds this account.
 const admin_id: Str = "1"
@@ -51,3 +61,14 @@ pub Accounts is row_ids.Table {
 }
 
 pub fn accounts(_: Admin) -> sql.Writable<Accounts, sql.Everyone> { Accounts.rows() }
+
+pub type Senses {}
+Senses is tables.Shared { name = "sense" }
+
+pub Senses is row_ids.Table {
+  Key = Int
+  fn column() -> row_ids.Column { Senses.whole().ids_in("id") }
+}
+
+pub fn senses(_: Reader) -> sql.Rows<Senses> { Senses.rows().read_only() }
+pub fn senses_to_write(_: Contributor) -> sql.Writable<Senses, sql.Everyone> { Senses.rows() }

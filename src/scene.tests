@@ -27,3 +27,21 @@ pub fn add_person(name: Str, role: Str) -> TestClient {
   id = admin().post("/accounts", body).int_at("id")
   with_token(name, admin().post("/accounts/{id}/token", "").text_at("token"))
 }
+
+pub fn sense_body(language: Str, term: Str, register: Str = "clinical") -> Text {
+  json.object()
+    .put("language", language)
+    .put("term", term)
+    .put("register", register)
+    .put("definition", "What {language} means by it")
+    .finish()
+}
+
+pub fn enter_sense(
+  author: TestClient,
+  language: Str,
+  term: Str,
+  register: Str = "clinical",
+) -> Int {
+  author.post("/senses", sense_body(language, term, register)).int_at("id")
+}

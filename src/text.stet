@@ -11,3 +11,17 @@ pub fn is_line(text: Str, most: Int) -> Bool {
 
 expect is_line("حمى", 3) and not is_line("fever", 4)
 expect not is_line(each("", " ", "\u{3000}", "a\nb", "a\u{0}"), 9)
+
+// Returns true for the shape of a BCP 47 tag, without asking whether the language exists.
+pub fn is_language_tag(tag: Str) -> Bool {
+  (language, _) = tag.cut('-')
+  tag.size <= 35
+    and 2 <= language.size <= 3
+    and language.bytes.all(b => b.is_letter())
+    and tag.split('-').all(part => {
+      1 <= part.size <= 8 and part.bytes.all(b => b.is_letter() or b.is_digit())
+    })
+}
+
+expect is_language_tag(each("en", "yue", "pt-BR", "zh-Hant-TW", "es-419"))
+expect not is_language_tag(each("", "e", "english", "en-", "en_GB", "-en", "e1", "én"))

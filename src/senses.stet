@@ -1,0 +1,69 @@
+// A sense is one meaning of one term in one language. A term with two meanings is entered twice.
+import error
+import json { Json }
+import sql { Row }
+import unicode
+import server/db { Page, Tx }
+import server/http { Created }
+import server/owned
+import server/row
+import server/row_ids { Id }
+import server/verbs { Verbs }
+import ./access { Contributor, Reader, Senses }
+import ./text
+
+pub fn add_routes(edit router: http.Router<Text>) {
+  router.change("POST /senses", add_sense)
+  router.read("GET /senses", list_senses)
+  router.read("GET /senses/:id", show_sense)
+}
+
+// Tags are stored in lower case, so that "pt-BR" and "pt-br" are one language.
+pub type Language = Text where text.is_language_tag(it), "must be a tag such as en or pt-BR"
+
+pub type Term = Text where text.is_line(it, 200), "must be one line of 1 to 200 characters"
+type Definition = Text where text.is_line(it, 1000), "must be one line of 1 to 1000 characters"
+
+pub type Register = everyday | clinical
+pub Register is Json
+pub Register is Row
+
+pub data Sense is Json, Row {
+  id: Id<Senses>,
+  language: Text,
+  term: Text,
+  definition: Text,
+  register: Register,
+  author_id: Int,
+}
+
+data NewSense is Json { language: Language, term: Term, definition: Definition, register: Register }
+
+// This always makes a new sense, however many are spelled the same.
+fn add_sense(author: Contributor, edit tx: Tx, new: NewSense) -> Created<Sense> {
+  Created(row.required(tx.execute_one<Sense>("""
+    insert into {access.senses_to_write(author)}
+      (language, term, term_key, definition, register, author_id)
+    values (
+      {new.language.lower_ascii()}, {unicode.trim(new.term)}, {unicode.name_key(new.term)},
+      {unicode.trim(new.definition)}, {new.register}, {access.account_id(author.caller)})
+    returning *
+    """)))
+}
+
+fn show_sense(reader: Reader, id: Int) -> Sense {
+  error.found(db.find<Sense>(access.senses(reader), id))
+}
+
+data Search is http.Query { language: Language? = none, term: Term? = none }
+
+fn list_senses(reader: Reader, search: Search, paging: owned.Wanted<100>) -> Page<Sense> {
+  db.page<Sense>(matching(reader, search), "id", paging.page())
+}
+
+fn matching(reader: Reader, search: Search) -> sql.Rows<Senses> {
+  var rows = access.senses(reader)
+  if search.language is some(tag) { rows = rows.where("language = {tag.lower_ascii()}") }
+  if search.term is some(term) { rows = rows.where("term_key = {unicode.name_key(term)}") }
+  rows
+}

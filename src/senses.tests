@@ -1,0 +1,86 @@
+import keys
+import server/scenarios { anonymous }
+import server/test_db
+import ./scene { add_person, enter_sense, sense_body, with_server }
+
+with scenarios
+with Keys, keys.KeyChecks = scene.fake_keys()
+
+test "a contributor enters a sense, and a reader can only read it" {
+  with_server(() => {
+    (ann, ida) = (add_person("ann", "contributor"), add_person("ida", "reader"))
+    body = `{"language":"pt-BR","term":" Pressão alta ","definition":"High blood pressure","register":"everyday"}`
+    expect anonymous().post("/senses", body).status() == 401
+    expect ida.post("/senses", body).status() == 403
+    expect ann.post("/senses", body).status() == 201
+
+    shown = ida.get("/senses/1")
+    expect shown.text_at("language") == "pt-br" and shown.text_at("term") == "Pressão alta"
+    expect shown.text_at("definition") == "High blood pressure"
+    expect shown.text_at("register") == "everyday" and shown.int_at("author_id") == 2
+    expect ida.get("/senses/2").status() == 404
+    expect anonymous().get("/senses/1").status() == 401
+  })
+}
+
+test "senses that are spelled alike are found together, and stay apart" {
+  with_server(() => {
+    ann = add_person("ann", "contributor")
+    (illness, chill) = (enter_sense(ann, "en", "cold"), enter_sense(ann, "en", "Cold"))
+    _ = (enter_sense(ann, "de", "cold"), enter_sense(ann, "en", "cold sore"))
+    found = ann.get("/senses?language=EN&term=COLD")
+    expect illness != chill and found.int_at("items.size") == 2
+    expect found.int_at("items.0.id") == illness and found.int_at("items.1.id") == chill
+    expect ann.get("/senses?term=cold").int_at("items.size") == 3
+  })
+}
+
+test "a term is found however its accents were typed, but not without them" {
+  with_server(() => {
+    ann = add_person("ann", "contributor")
+    _ = enter_sense(ann, "fr", "co\u{302}te")
+    expect ann.get("/senses?term=c%C3%B4te").int_at("items.size") == 1
+    expect ann.get("/senses?term=cote").int_at("items.size") == 0
+  })
+}
+
+test "a malformed sense is refused" {
+  with_server(() => {
+    ann = add_person("ann", "contributor")
+    for body in [
+      sense_body("English", "cold"),
+      sense_body("en", " "),
+      sense_body("en", "a\u{0}b"),
+      sense_body("en", "a".repeat(201)),
+      sense_body("en", "cold", "slang"),
+      `{"language":"en","term":"cold","register":"everyday"}`,
+    ] {
+      expect ann.post("/senses", body).status() == 400
+    }
+
+    // This character takes the most room in the index: 12 bytes, once it's normalized.
+    expect ann.post("/senses", sense_body("en", "\u{1d160}".repeat(200))).status() == 201
+  })
+}
+
+test "a retry doesn't enter a sense twice, even if a reply is lost" {
+  with_server(() => {
+    ann = add_person("ann", "contributor").with_header("idempotency-key", "k")
+    _ = simulate(only: [:lost_reply], () => ann.post("/senses", sense_body("en", "cold")))
+    expect ann.post("/senses", sense_body("en", "cold")).status() == 201
+    expect ann.get("/senses").int_at("items.size") == 1
+  })
+}
+
+test "the database refuses to reword a sense" {
+  with_server(() => {
+    _ = enter_sense(add_person("ann", "contributor"), "en", "cold")
+    with db.Pool = db.new_pool(), db.Db = test_db.of_scene() {
+      expect db.execute("update sense set term = 'flu'") fails _
+      expect db.execute("update sense set definition = 'A chill'") fails _
+      expect db.execute("update sense set language = 'de'") fails _
+      expect db.execute("update sense set register = 'everyday'") fails _
+      expect db.execute("update sense set term = term") == 1
+    }
+  })
+}
