@@ -72,3 +72,9 @@ pub Senses is row_ids.Table {
 
 pub fn senses(_: Reader) -> sql.Rows<Senses> { Senses.rows().read_only() }
 pub fn senses_to_write(_: Contributor) -> sql.Writable<Senses, sql.Everyone> { Senses.rows() }
+
+pub type Links {}
+Links is tables.Shared { name = "link" }
+
+pub fn links(_: Reader) -> sql.Rows<Links> { Links.rows().read_only() }
+pub fn links_to_write(_: Contributor) -> sql.Writable<Links, sql.Everyone> { Links.rows() }

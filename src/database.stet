@@ -49,5 +49,35 @@ pub Migrations is db.Schema {
           and new.register = old.register
         """,
     ),
+    // A pair of senses has one live link at most, so a repeat can't pass for more support.
+    db.step(
+      "create_link",
+      """
+        create table link (
+          id bigserial primary key,
+          from_id bigint not null references sense,
+          to_id bigint not null references sense,
+          relation text not null check (relation in ('equal', 'broader', 'narrower')),
+          status text not null default 'pending'
+            check (status in ('pending', 'approved', 'rejected', 'withdrawn')),
+          author_id bigint not null references account,
+          approved_by bigint references account,
+          rejected_by bigint references account,
+          constraint joins_two_senses check (from_id <> to_id));
+        create unique index one_live_link on link (least(from_id, to_id), greatest(from_id, to_id))
+          where status in ('pending', 'approved');
+        create index link_by_from on link (from_id);
+        create index link_by_to on link (to_id);
+        create index link_by_status on link (status, id)
+        """,
+    ),
+    db_rules.on_update(
+      "link_is_never_reworded",
+      "link",
+      """
+        new.from_id = old.from_id and new.to_id = old.to_id and new.relation = old.relation
+          and new.author_id = old.author_id
+        """,
+    ),
   ]
 }

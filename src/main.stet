@@ -12,11 +12,13 @@ import server/http
 import ./access { Role }
 import ./accounts
 import ./database
+import ./links
 import ./senses
 
 fn add_routes(edit router: http.Router<Text>) {
   accounts.add_routes(edit router)
   senses.add_routes(edit router)
+  links.add_routes(edit router)
   router.health("/healthz", () => true)
 }
 

@@ -2,7 +2,7 @@
 import json
 import keys { FakeKeys }
 import server/db { Schema }
-import server/scenarios { TestClient, as_user }
+import server/scenarios { Reply, TestClient, as_user }
 import server/test_db
 import ./database
 import ./main as server
@@ -44,4 +44,9 @@ pub fn enter_sense(
   register: Str = "clinical",
 ) -> Int {
   author.post("/senses", sense_body(language, term, register)).int_at("id")
+}
+
+pub fn propose(author: TestClient, from_id: Int, relation: Str, to_id: Int) -> Reply {
+  body = json.object().put("from_id", from_id).put("to_id", to_id).put("relation", relation)
+  author.post("/links", body.finish())
 }
