@@ -25,6 +25,10 @@ pub type Reader = SignedIn<Text>
 pub type Contributor = HasRole<Text, contributor_rank>
 pub type Admin = Staff<Text>
 
+pub fn is_reviewer(contributor: Contributor) -> Bool {
+  contributor.caller.role >= Int(Role.reviewer)
+}
+
 pub fn account_id(caller: Reader) -> Int {
   caller.id.to_int() else panic("sign_in only gives out accounts' ids")
 }

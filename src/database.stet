@@ -79,5 +79,24 @@ pub Migrations is db.Schema {
           and new.author_id = old.author_id
         """,
     ),
+    db.step(
+      "check_approvals",
+      """
+        alter table link
+          add constraint approval_is_signed check (status <> 'approved' or approved_by is not null),
+          add constraint no_self_approval check (approved_by <> author_id)
+        """,
+    ),
+    db_rules.on_update(
+      "link_moves_through_review",
+      "link",
+      """
+        new.status = old.status
+          or (old.status in ('pending', 'approved') and new.status = 'rejected')
+          or (old.status = 'pending' and new.status = 'withdrawn')
+          or (old.status = 'pending' and new.status = 'approved' and exists (
+            select 1 from account where id = new.approved_by and role in ('reviewer', 'admin')))
+        """,
+    ),
   ]
 }

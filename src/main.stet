@@ -12,6 +12,7 @@ import server/http
 import ./access { Role }
 import ./accounts
 import ./database
+import ./review
 import ./links
 import ./senses
 
@@ -19,6 +20,7 @@ fn add_routes(edit router: http.Router<Text>) {
   accounts.add_routes(edit router)
   senses.add_routes(edit router)
   links.add_routes(edit router)
+  review.add_routes(edit router)
   router.health("/healthz", () => true)
 }
 
