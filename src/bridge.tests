@@ -1,0 +1,167 @@
+import random
+import ./links { Relation, Status }
+
+// Reads links such as "0=1 1<2 3>2?", where "1<2" says that 2 is broader than 1, and "?" that the
+// link is pending.
+fn parse_links(text: Str) -> List<Link> {
+  words = text.words().list()
+  List.filled_by(words.size, id => {
+    word = words[id]
+    relation: Relation = match word[1] {
+      '=' => :equal
+      '<' => :broader
+      else => :narrower
+    }
+
+    status: Status = if word.ends_with("?") { :pending } else { :approved }
+    Link { id, from_id: word[0] - '0', to_id: word[2] - '0', relation, status, author_id: 1 }
+  })
+}
+
+fn Chain.senses(self) -> List<Int> { [@start()] + @steps.map(step => step.end()) }
+fn Chain.described(self) -> Text { "{@senses().map(id => "{id}").join("")} {@verdict().name}" }
+
+// Every example translates sense 0 into sense 9.
+fn to_nine(text: Str, max_links: Int = 4) -> Candidate? {
+  candidates(parse_links(text), 0, Set.of([9]), max_links).first().map(found => copy found)
+}
+
+fn route(text: Str, max_links: Int = 4) -> Text {
+  to_nine(text, max_links)?.route.described() else "none"
+}
+
+fn conflict(text: Str) -> Text { (to_nine(text)?.conflict else return "none").described() }
+
+expect route("") == "none"
+expect route("0=1 2=9") == "none"
+expect route("0=1 9=1") == "019 exact"
+expect route("0=1 9>1") == "019 broader"
+expect route("0<1 9<1") == "019 uncertain"
+expect route("0=1 1=9?") == "019 unconfirmed"
+expect route("0=1 1=2 2=9", 3) == "0129 exact" and route("0=1 1=2 2=9", 2) == "none"
+
+test "a longer route that's certain is shown in place of an uncertain one" {
+  expect route("0<1 1>9 0=2 2=3 3=9") == "0239 exact"
+}
+
+test "a pending shortcut doesn't displace an approved route" {
+  expect route("0=9? 0=1 1<9") == "019 broader" and conflict("0=9? 0=1 1<9") == "none"
+}
+
+test "a detour of equals doesn't hide that a direct link widens" {
+  expect route("0=1 1=9 0<9") == "09 broader"
+}
+
+test "when equally short routes disagree, the translation isn't called exact" {
+  expect route("0=1 1=9 0=2 2>9") == "029 narrower" and conflict("0=1 1=9 0=2 2>9") == "019 exact"
+}
+
+// ## A plain model
+// It lists every path, and shares no code with the search.
+
+type Node = Int where 0 <= it <= 5
+data Drawn { a: Node, b: Node, relation: Relation, is_pending: Bool }
+type MaxLinks = Int where 1 <= it <= 5
+
+// As in the database, no sense is linked to itself, and no pair is linked twice.
+fn links_of(drawn: [Drawn]) -> List<Link> {
+  var made = List<Link>(), pairs = Set<(Int, Int)>()
+  for id, one in drawn {
+    if one.a == one.b or not pairs.add((min(one.a, one.b), max(one.a, one.b))) { continue }
+    status: Status = if one.is_pending { :pending } else { :approved }
+    made.push(Link {
+      id,
+      from_id: one.a,
+      to_id: one.b,
+      relation: one.relation,
+      status,
+      author_id: 1,
+    })
+  }
+
+  made
+}
+
+data ModelPath { senses: List<Int>, ups: Int = 0, downs: Int = 0, pending: Int = 0 }
+
+fn ModelPath.end(self) -> Int { @senses[@senses.size - 1] }
+
+fn ModelPath.verdict(self) -> Text {
+  if @ups > 0 and @downs > 0 { return "uncertain" }
+  if @ups > 0 { return "broader" }
+  if @downs > 0 { return "narrower" }
+  if @pending > 0 { "unconfirmed" } else { "exact" }
+}
+
+fn ModelPath.cost(self) -> Int {
+  1000 * min(@pending, 1) + 100 * min(@ups * @downs, 1) + @senses.size
+}
+
+fn all_paths(given: [Link], max_links: Int) -> List<ModelPath> {
+  var paths: List<ModelPath> = [ModelPath { senses: [0] }], at = 0
+  while at < paths.size {
+    path = copy paths[at]
+    at += 1
+    for link in given {
+      for (from, to, up) in [
+        (link.from_id, link.to_id, Relation.broader),
+        (link.to_id, link.from_id, Relation.narrower),
+      ] {
+        if from != path.end() or path.senses.has(to) or path.senses.size > max_links { continue }
+        paths.push(ModelPath {
+          senses: path.senses + [to],
+          ups: path.ups + if link.relation == up { 1 } else { 0 },
+          downs: path.downs + if link.relation != up and link.relation != :equal { 1 } else { 0 },
+          pending: path.pending + if link.status == :pending { 1 } else { 0 },
+        })
+      }
+    }
+  }
+
+  paths
+}
+
+fn is_among(found: Chain, paths: [ModelPath]) -> Bool {
+  paths.any(path => {
+    path.senses == found.senses()
+      and path.verdict() == found.verdict().name
+      and path.ups + path.downs == found.drift()
+  })
+}
+
+fn compare_with_model(given: [Link], max_links: Int) {
+  paths = all_paths(given, max_links)
+  found = candidates(given, 0, Set.of([0, 3, 4, 5]), max_links)
+  expect found.map(one => one.route.end()).sorted()
+    == [3, 4, 5].filter(target => paths.any(path => path.end() == target))
+
+  for one in found {
+    arriving = paths.filter(path => path.end() == one.route.end())
+    best = arriving.filter(path => arriving.all(other => path.cost() <= other.cost()))
+    is_disputed = best.any(path => path.verdict() != best[0].verdict())
+    expect is_among(one.route, best) and (one.conflict is not none) == is_disputed
+    if one.conflict is some(other) {
+      expect is_among(other, best) and other.verdict() != one.route.verdict()
+      expect one.route.drift() > 0
+    }
+  }
+}
+
+test "the search agrees with the model" (drawn: List<Drawn>, max_links: MaxLinks) {
+  compare_with_model(links_of(drawn), max_links)
+}
+
+// Generated lists are mostly short, and it takes a crowded network for routes to compete.
+test "the search agrees with the model on crowded networks" {
+  var rng = random.new(1)
+  for round in 0..500 {
+    drawn = List.filled_by(16, _ => Drawn {
+      a: rng.below(6),
+      b: rng.below(6),
+      relation: [Relation.equal, :equal, :broader, :narrower][rng.below(4)],
+      is_pending: rng.below(6) == 0,
+    })
+
+    compare_with_model(links_of(drawn), 1 + round % 5)
+  }
+}
