@@ -1,36 +1,49 @@
-// Finds the senses that a source sense can be translated by.
+// Finds the senses that a source sense can be translated by, and ranks them.
 import ./chain { Chain, Course }
 import ./links { Link }
-import ./network { Network, Search, Visit }
+import ./network { Network, Visit }
 
 pub data Candidate {
   route: Chain,
+  // More routes that say the same. No two of these and `route` share a link or an inner sense.
+  corroboration: List<Chain>,
   // A route that's as good, but has another verdict. The links then contradict each other.
   conflict: Chain?,
 }
 
-// Returns a candidate for each of `targets` that's within `max_links` of `source`.
+pub fn Candidate.length(self) -> Int { @route.steps.size }
+pub fn Candidate.support(self) -> Int { 1 + @corroboration.size }
+
+// Each route takes a search to find, and has a place in the reply.
+const max_support = 10
+
+// Returns a candidate for each of `targets` that's within `max_links` of `source`, best first.
 pub fn candidates(
   links: [Link],
   source: Int,
   targets: Set<Int>,
   max_links: Int,
 ) -> List<Candidate> {
-  search = Network(links).search(source, max_links, _ => :visit)
-  var arrivals = Map<Int, List<Visit>>()
+  network = Network(links)
+  search = network.search(source, max_links, _ => :visit)
+  var arrivals = Map<Int, List<Visit>>(), distances = Map<Int, Int>()
   for visit in search.visits {
-    if targets.has(visit.step.end()) { arrivals.get_or_insert(visit.step.end(), []).push(visit) }
+    sense = visit.step.end()
+    if not distances.has(sense) { distances[sense] = visit.length }
+    if targets.has(sense) { arrivals.get_or_insert(sense, []).push(visit) }
   }
 
-  arrivals.map((_, visits) => {
+  ranked(arrivals.map((_, visits) => {
     // If equally good routes disagree, the one that admits to drift is the safer one to show.
     best_first = visits.sorted_by(visit => (weakness(visit), not has_drifted(visit.course)))
     rival = best_first[1..].first_where(other => weakness(other) == weakness(best_first[0]))
+    route = search.chain_to(best_first[0])
     Candidate {
-      route: search.chain_to(best_first[0]),
+      corroboration: corroborate(route, network, distances, max_links),
+      route,
       conflict: rival.map(other => search.chain_to(other)),
     }
-  })
+  }))
 }
 
 // Approved links count first, so that a pending one can't change what they say. An uncertain route
@@ -40,3 +53,61 @@ fn weakness(visit: Visit) -> (Bool, Bool, Int) {
 }
 
 fn has_drifted(course: Course) -> Bool { course.has_widened or course.has_narrowed }
+
+// Takes the shortest route that agrees with `route` and avoids those taken so far, until there's
+// none. That may find fewer than the best choice of routes would, but never more.
+//
+// It searches back from the candidate, so that `distances` from the source can rule out a sense
+// that's too far away to be on such a route.
+fn corroborate(
+  route: Chain,
+  network: Network,
+  distances: Map<Int, Int>,
+  max_links: Int,
+) -> List<Chain> {
+  (source, course_back) = (route.start(), route.reversed().course())
+  var found = List<Chain>(), used_links = Set<Int>(), used_senses = Set<Int>()
+  while 1 + found.size < max_support {
+    for step in if found.is_empty() { route.steps[..] } else { found[found.size - 1].steps[..] } {
+      used_links.add(step.link.id)
+      used_senses.add(step.end())
+    }
+
+    search = network.search(route.end(), max_links, visit => {
+      sense = visit.step.end()
+      if used_links.has(visit.step.link.id) or used_senses.has(sense) { return :skip }
+      if sense == source {
+        return if visit.course == course_back { :visit_and_stop } else { :skip }
+      }
+
+      is_in_reach = distances.get(sense) is some(left) and visit.length + left <= max_links
+      if is_in_reach and visit.course.can_become(course_back) { :visit } else { :skip }
+    })
+
+    last = search.visits.last() else break
+    if last.step.end() != source { break }
+    found.push(search.chain_to(last).reversed())
+  }
+
+  found
+}
+
+// Ties go to the approved route, then to the one that drifts less, and then to the older sense.
+fn ranked(found: [Candidate]) -> List<Candidate> {
+  claim is_permutation(result, found)
+  claim every i in 1..result.size {
+    result[i - 1].length() < result[i].length()
+      or (result[i - 1].length() == result[i].length()
+        and result[i - 1].support() >= result[i].support())
+  }
+
+  found.sorted_by(one => {
+    (
+      one.length(),
+      -one.support(),
+      one.route.course().is_unapproved,
+      one.route.drift(),
+      one.route.end(),
+    )
+  })
+}

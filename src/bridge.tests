@@ -56,6 +56,45 @@ test "when equally short routes disagree, the translation isn't called exact" {
   expect route("0=1 1=9 0=2 2>9") == "029 narrower" and conflict("0=1 1=9 0=2 2>9") == "019 exact"
 }
 
+fn support(text: Str) -> Int { to_nine(text)?.support() else 0 }
+
+expect support("0=9") == 1
+expect support("0=9 0=1 1=9 0=2 2=3 3=9") == 3
+expect support("0<1 1=9 0=2 9>2") == 2
+
+test "routes through the same sense are one piece of evidence" {
+  expect support("0=1 0=2 1=3 2=3 3=4 3=5 4=9 5=9") == 1
+}
+
+test "a route that says something else, or isn't approved, is no support" {
+  expect support("0=9 0=1 1<9") == 1 and support("0<9 0=1 1>9") == 1
+  expect support("0=9 0=1 1=9?") == 1
+}
+
+test "support is counted up to ten" {
+  var given = List<Link>()
+  for middle in 2..14 {
+    for to_id in [0, 1] {
+      given.push(Link {
+        id: given.size,
+        from_id: middle,
+        to_id,
+        relation: :equal,
+        status: :approved,
+        author_id: 1,
+      })
+    }
+  }
+
+  expect candidates(given, 0, Set.of([1]), 4)[0].support() == 10
+}
+
+test "candidates rank by length, then by support, and then by drift" {
+  given = parse_links("0=1 0=2 0=3 1<5 1=6 2=7 3=7 0<8")
+  found = candidates(given, 0, Set.of([5, 6, 7, 8]), 2)
+  expect found.map(one => one.route.end()) == [8, 7, 6, 5]
+}
+
 // ## A plain model
 // It lists every path, and shares no code with the search.
 
@@ -129,6 +168,9 @@ fn is_among(found: Chain, paths: [ModelPath]) -> Bool {
   })
 }
 
+// The paths have the same ends.
+fn overlap(a: [Int], b: [Int]) -> Bool { a == b or a[1..a.size - 1].any(sense => b.has(sense)) }
+
 fn compare_with_model(given: [Link], max_links: Int) {
   paths = all_paths(given, max_links)
   found = candidates(given, 0, Set.of([0, 3, 4, 5]), max_links)
@@ -144,6 +186,16 @@ fn compare_with_model(given: [Link], max_links: Int) {
       expect is_among(other, best) and other.verdict() != one.route.verdict()
       expect one.route.drift() > 0
     }
+
+    // The routes agree, don't overlap, and leave room for no other.
+    agreeing = arriving.filter(path => {
+      path.verdict() == one.route.verdict().name and min(path.pending, 1) == min(best[0].pending, 1)
+    })
+
+    counted = [copy one.route] + one.corroboration
+    expect counted.all(each_route => is_among(each_route, agreeing))
+    expect counted.all(a => counted.count(b => overlap(a.senses(), b.senses())) == 1)
+    expect agreeing.all(path => counted.any(a => overlap(a.senses(), path.senses)))
   }
 }
 

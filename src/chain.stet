@@ -43,6 +43,13 @@ pub fn Course.after(self, step: Step) -> Course {
   }
 }
 
+// Returns true if more steps could turn this course into `goal`.
+pub fn Course.can_become(self, goal: Course) -> Bool {
+  (goal.has_widened or not @has_widened)
+    and (goal.has_narrowed or not @has_narrowed)
+    and (goal.is_unapproved or not @is_unapproved)
+}
+
 // What the last sense of a chain is, compared with the first. It's `unconfirmed` if it would be
 // exact once its links were approved.
 pub type Verdict = exact | unconfirmed | broader | narrower | uncertain
@@ -71,6 +78,7 @@ pub fn Chain.new(take steps: List<Step>) -> Chain {
 
 pub fn Chain.start(self) -> Int { @steps[0].start() }
 pub fn Chain.end(self) -> Int { @steps[@steps.size - 1].end() }
+pub fn Chain.reversed(self) -> Chain { Chain(@steps.reversed().map(step => step.reversed())) }
 pub fn Chain.count(self, effect: Effect) -> Int { @steps.count(step => step.effect() == effect) }
 
 // How far the meaning may have drifted. A narrowing doesn't undo a widening, since it may pick out
