@@ -12,6 +12,7 @@ import server/http
 import ./access { Role }
 import ./accounts
 import ./database
+import ./translations
 import ./review
 import ./links
 import ./senses
@@ -21,6 +22,7 @@ fn add_routes(edit router: http.Router<Text>) {
   senses.add_routes(edit router)
   links.add_routes(edit router)
   review.add_routes(edit router)
+  translations.add_routes(edit router)
   router.health("/healthz", () => true)
 }
 

@@ -1,0 +1,73 @@
+// The route that suggests translations.
+import error
+import json { Json }
+import server/db
+import server/http
+import server/verbs { Verbs }
+import ./access { Reader }
+import ./bridge
+import ./neighborhood
+import ./senses { Language, Sense }
+import ./suggestion { Suggestion }
+
+pub fn add_routes(edit router: http.Router<Text>) {
+  router.read("GET /senses/:id/translations", translate_sense)
+}
+
+type MaxLinks = Int where 1 <= it <= 8
+data Options is http.Query { to: Language, max_links: MaxLinks = 4, include_pending: Bool = false }
+
+type PageSize = Int where 1 <= it <= 100
+data Window is http.Query { limit: PageSize = 20, offset: Size = 0 }
+
+data Translations is Json {
+  source: Sense,
+  // This is less than `max_links` if the glossary around the source was too large to go further.
+  searched_links: Int,
+  total: Int,
+  candidates: List<Suggestion>,
+}
+
+fn translate_sense(
+  reader: Reader,
+  request: http.Request,
+  id: Int,
+  options: Options,
+  window: Window,
+) -> Translations {
+  source = error.found(db.find<Sense>(access.senses(reader), id))
+  translate(reader, request, source, options, window)
+}
+
+// The links are read at one moment. The senses can be read later, because they're never reworded,
+// and so the search doesn't hold a connection.
+fn translate(
+  reader: Reader,
+  request: http.Request,
+  source: Sense,
+  options: Options,
+  window: Window,
+) -> Translations {
+  wanted = neighborhood.Wanted {
+    source: source.id.value,
+    language: options.to.lower_ascii(),
+    max_links: options.max_links,
+    include_pending: options.include_pending,
+  }
+
+  nearby = db.snapshot(tx => neighborhood.load(edit tx, reader, wanted))
+  (total, shown) = request.compute(() => {
+    all = bridge.candidates(nearby.links, wanted.source, nearby.targets, nearby.depth)
+    (all.size, copy all[min(window.offset, all.size)..].first_items(window.limit))
+  })
+
+  ids = shown.flat_map(candidate => suggestion.senses_named(candidate))
+  named = db.all<Sense>("select * from {access.senses(reader)} where id = any({ids})")
+  known = Map.of(named, sense => (sense.id.value, copy sense))
+  Translations {
+    source,
+    searched_links: nearby.depth,
+    total,
+    candidates: shown.map(candidate => suggestion.of(candidate, known)),
+  }
+}

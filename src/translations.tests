@@ -1,0 +1,162 @@
+import keys
+import tasks
+import server/scenarios { Reply, anonymous }
+import ./scene { add_person, admin, enter_sense, propose, with_server }
+
+with scenarios
+with Keys, keys.KeyChecks = scene.fake_keys()
+
+fn sense(language: Str, term: Str, register: Str = "clinical") -> Int {
+  enter_sense(admin(), language, term, register)
+}
+
+fn pending(from_id: Int, relation: Str, to_id: Int) -> Int {
+  propose(admin(), from_id, relation, to_id).int_at("id")
+}
+
+fn approved(from_id: Int, relation: Str, to_id: Int) -> Int {
+  id = pending(from_id, relation, to_id)
+  add_person("rex", "reviewer").post("/links/{id}/approve", "").int_at("id")
+}
+
+fn ask(source: Int, query: Str) -> Reply { admin().get("/senses/{source}/translations?{query}") }
+
+// Returns each candidate's term and verdict, in order.
+fn answers(source: Int, query: Str) -> List<Text> {
+  reply = ask(source, query)
+  List.filled_by(reply.int_at("candidates.size"), i => {
+    "{reply.text_at("candidates.{i}.sense.term")} {reply.text_at("candidates.{i}.verdict")}"
+  })
+}
+
+test "a suggestion shows its route, its register and its drift" {
+  with_server(() => {
+    (migrena, migraine) = (sense("uk", "мігрень"), sense("en", "migraine"))
+    headache = sense("so", "madax xanuun", "everyday")
+    _ = (approved(migraine, "equal", migrena), approved(migraine, "broader", headache))
+
+    reply = add_person("ida", "reader").get("/senses/{migrena}/translations?to=SO")
+    expect reply.text_at("source.term") == "мігрень" and reply.int_at("total") == 1
+    expect reply.json_at("candidates.0")
+      == [
+        `{"sense":{"id":3,"language":"so","term":"madax xanuun","definition":"What so means by it",`,
+        `"register":"everyday","author_id":1},"verdict":"broader","drift":1,"length":2,"support":1,`,
+        `"route":{"verdict":"broader","steps":[{"link_id":1,"status":"approved","meaning":"keeps",`,
+        `"to":{"id":2,"language":"en","term":"migraine","register":"clinical"}},`,
+        `{"link_id":2,"status":"approved","meaning":"widens",`,
+        `"to":{"id":3,"language":"so","term":"madax xanuun","register":"everyday"}}]},`,
+        `"supporting_routes":[]}`,
+      ].join("")
+    expect answers(headache, "to=uk") == ["мігрень narrower"]
+  })
+}
+
+test "a translation is exact only while every link is approved" {
+  with_server(() => {
+    (fieber, fever, homa) = (sense("de", "Fieber"), sense("en", "fever"), sense("sw", "homa"))
+    (_, link) = (approved(fieber, "equal", fever), pending(fever, "equal", homa))
+    expect answers(fieber, "to=sw").is_empty()
+    expect answers(fieber, "to=sw&include_pending=true") == ["homa unconfirmed"]
+
+    rex = add_person("rex", "reviewer")
+    expect rex.post("/links/{link}/approve", "").status() == 200
+    expect answers(fieber, "to=sw") == ["homa exact"]
+
+    expect rex.post("/links/{link}/reject", "").status() == 200
+    expect admin().post("/links/{pending(fever, "equal", homa)}/withdraw", "").status() == 200
+    expect answers(fieber, "to=sw").is_empty()
+    expect answers(fieber, "to=sw&include_pending=true").is_empty()
+  })
+}
+
+test "going up to a wider word and down again is uncertain" {
+  with_server(() => {
+    (migraene, headache) = (sense("de", "Migräne"), sense("en", "headache"))
+    _ = (
+      approved(migraene, "broader", headache),
+      approved(headache, "narrower", sense("fr", "algie")),
+    )
+    expect answers(migraene, "to=fr") == ["algie uncertain"]
+    expect ask(migraene, "to=fr").int_at("candidates.0.drift") == 2
+  })
+}
+
+test "spelling joins nothing, within a language or across two" {
+  with_server(() => {
+    (illness, chill) = (sense("en", "cold"), sense("en", "cold"))
+    (erkaeltung, rhume) = (sense("de", "Erkältung"), sense("fr", "rhume"))
+    _ = (approved(erkaeltung, "equal", illness), approved(illness, "equal", rhume))
+    _ = approved(chill, "equal", sense("fr", "froid"))
+    expect answers(erkaeltung, "to=fr&include_pending=true") == ["rhume exact"]
+
+    (constipado, _) = (sense("es", "constipado"), sense("pt", "constipado"))
+    expect answers(constipado, "to=pt&include_pending=true").is_empty()
+  })
+}
+
+test "candidates come best first, a window at a time, as far as max_links reaches" {
+  with_server(() => {
+    (source, english, french) = (sense("de", "Herzinfarkt"), sense("en", "MI"), sense("fr", "IDM"))
+    (ataque, infarto) = (sense("es", "ataque", "everyday"), sense("es", "infarto"))
+    for (from_id, to_id) in [
+      (source, english),
+      (source, french),
+      (english, ataque),
+      (english, infarto),
+      (french, infarto),
+      (infarto, sense("es", "IAM")),
+    ] {
+      _ = approved(from_id, "equal", to_id)
+    }
+
+    expect answers(source, "to=es") == ["infarto exact", "ataque exact", "IAM exact"]
+    expect answers(source, "to=es&max_links=2") == ["infarto exact", "ataque exact"]
+    expect answers(source, "to=es&offset=1&limit=1") == ["ataque exact"]
+    expect answers(source, "to=es&offset=9").is_empty()
+    expect answers(infarto, "to=es") == ["IAM exact", "ataque exact"]
+
+    reply = ask(source, "to=es&limit=1")
+    expect reply.int_at("total") == 3 and reply.int_at("searched_links") == 4
+    expect reply.int_at("candidates.0.support") == 2
+    expect reply.text_at("candidates.0.supporting_routes.0.steps.0.to.term") == "IDM"
+  })
+}
+
+test "links that contradict each other are both shown" {
+  with_server(() => {
+    (source, target) = (sense("de", "Hand"), sense("ru", "рука"))
+    (english, french) = (sense("en", "hand"), sense("fr", "main"))
+    _ = (approved(source, "equal", english), approved(english, "equal", target))
+    _ = (approved(source, "equal", french), approved(french, "broader", target))
+    expect answers(source, "to=ru") == ["рука broader"]
+    expect ask(source, "to=ru").text_at("candidates.0.conflicting_route.steps.0.to.term") == "hand"
+  })
+}
+
+test "a search never joins links that weren't approved at the same moment" {
+  with_server(() => {
+    (fieber, fever, homa) = (sense("de", "Fieber"), sense("en", "fever"), sense("sw", "homa"))
+    (first, second) = (approved(fieber, "equal", fever), pending(fever, "equal", homa))
+    rex = add_person("rex", "reviewer")
+    _ = tasks.map_index(4, i => {
+      if i == 0 {
+        expect rex.post("/links/{first}/reject", "").status() == 200
+        expect rex.post("/links/{second}/approve", "").status() == 200
+      } else {
+        expect answers(fieber, "to=sw&max_links={i + 1}").is_empty()
+      }
+    })
+  })
+}
+
+test "a malformed question is refused" {
+  with_server(() => {
+    fever = sense("en", "fever")
+    for query in ["", "to=French", "to=fr&max_links=0", "to=fr&max_links=9", "to=fr&offset=-1"] {
+      expect ask(fever, query).status() == 400
+    }
+
+    expect ask(99, "to=fr").status() == 404
+    expect anonymous().get("/senses/{fever}/translations?to=fr").status() == 401
+  })
+}
