@@ -55,13 +55,13 @@ fn show_sense(reader: Reader, id: Int) -> Sense {
   error.found(db.find<Sense>(access.senses(reader), id))
 }
 
-data Search is http.Query { language: Language? = none, term: Term? = none }
+pub data Search is http.Query { language: Language? = none, term: Term? = none }
 
 fn list_senses(reader: Reader, search: Search, paging: owned.Wanted<100>) -> Page<Sense> {
   db.page<Sense>(matching(reader, search), "id", paging.page())
 }
 
-fn matching(reader: Reader, search: Search) -> sql.Rows<Senses> {
+pub fn matching(reader: Reader, search: Search) -> sql.Rows<Senses> {
   var rows = access.senses(reader)
   if search.language is some(tag) { rows = rows.where("language = {tag.lower_ascii()}") }
   if search.term is some(term) { rows = rows.where("term_key = {unicode.name_key(term)}") }

@@ -1,17 +1,19 @@
-// The route that suggests translations.
+// The routes that suggest translations.
 import error
 import json { Json }
-import server/db
+import server/db { Page }
 import server/http
+import server/owned
 import server/verbs { Verbs }
 import ./access { Reader }
 import ./bridge
 import ./neighborhood
-import ./senses { Language, Sense }
+import ./senses { Language, Sense, Term }
 import ./suggestion { Suggestion }
 
 pub fn add_routes(edit router: http.Router<Text>) {
   router.read("GET /senses/:id/translations", translate_sense)
+  router.read("GET /translations", translate_term)
 }
 
 type MaxLinks = Int where 1 <= it <= 8
@@ -37,6 +39,24 @@ fn translate_sense(
 ) -> Translations {
   source = error.found(db.find<Sense>(access.senses(reader), id))
   translate(reader, request, source, options, window)
+}
+
+data Spelling is http.Query { from: Language, term: Term }
+
+// Each sense of the term gets an answer of its own. Each takes a search, so a page is short.
+fn translate_term(
+  reader: Reader,
+  request: http.Request,
+  spelling: Spelling,
+  options: Options,
+  paging: owned.Wanted<5>,
+) -> Page<Translations> {
+  search = senses.Search { language: spelling.from, term: spelling.term }
+  sources = db.page<Sense>(senses.matching(reader, search), "id", paging.page())
+  Page {
+    items: sources.items.map(source => translate(reader, request, source, options, Window {})),
+    next: sources.next,
+  }
 }
 
 // The links are read at one moment. The senses can be read later, because they're never reworded,

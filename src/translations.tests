@@ -94,6 +94,30 @@ test "spelling joins nothing, within a language or across two" {
   })
 }
 
+test "a term is translated separately for each of its senses" {
+  with_server(() => {
+    for term in ["rhume", "froid"] {
+      _ = approved(sense("en", "cold"), "equal", sense("fr", term))
+    }
+
+    _ = sense("de", "cold")
+
+    path = "/translations?from=en&term=Cold&to=fr"
+    reply = admin().get(path)
+    expect reply.int_at("items.size") == 2
+    for i, term in ["rhume", "froid"] {
+      expect reply.int_at("items.{i}.total") == 1
+      expect reply.text_at("items.{i}.candidates.0.sense.term") == term
+    }
+
+    next = admin().get("{path}&limit=1").text_at("next")
+    expect admin().get("{path}&limit=1&after={next}").json_at("items.0") == reply.json_at("items.1")
+    expect admin().get("/translations?from=en&term=flu&to=fr").int_at("items.size") == 0
+    expect admin().get("/translations?term=cold&to=fr").status() == 400
+    expect anonymous().get(path).status() == 401
+  })
+}
+
 test "candidates come best first, a window at a time, as far as max_links reaches" {
   with_server(() => {
     (source, english, french) = (sense("de", "Herzinfarkt"), sense("en", "MI"), sense("fr", "IDM"))
