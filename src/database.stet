@@ -98,5 +98,25 @@ pub Migrations is db.Schema {
             select 1 from account where id = new.approved_by and role in ('reviewer', 'admin')))
         """,
     ),
+    db.step("add_retired", "alter table sense add is_retired boolean not null default false"),
+    db_rules.on_update(
+      "retired_sense_is_unlinked",
+      "sense",
+      """
+        not new.is_retired or not (
+          exists (select 1 from link where from_id = new.id and status in ('pending', 'approved'))
+          or exists (select 1 from link where to_id = new.id and status in ('pending', 'approved')))
+        """,
+      message: "that sense still has a pending or an approved link",
+    ),
+    db_rules.on_insert(
+      "new_link_has_no_retired_sense",
+      "link",
+      """
+        not exists (select 1 from sense where id = new.from_id and is_retired)
+          and not exists (select 1 from sense where id = new.to_id and is_retired)
+        """,
+      message: "a retired sense can't be linked",
+    ),
   ]
 }

@@ -16,6 +16,7 @@ pub fn add_routes(edit router: http.Router<Text>) {
   router.change("POST /senses", add_sense)
   router.read("GET /senses", list_senses)
   router.read("GET /senses/:id", show_sense)
+  router.change("POST /senses/:id/retire", retire_sense)
 }
 
 // Tags are stored in lower case, so that "pt-BR" and "pt-br" are one language.
@@ -35,6 +36,7 @@ pub data Sense is Json, Row {
   definition: Text,
   register: Register,
   author_id: Int,
+  is_retired: Bool,
 }
 
 data NewSense is Json { language: Language, term: Term, definition: Definition, register: Register }
@@ -51,6 +53,20 @@ fn add_sense(author: Contributor, edit tx: Tx, new: NewSense) -> Created<Sense> 
     """)))
 }
 
+// A sense can't be reworded, so a mistaken one is retired and entered again. The database refuses
+// that while it has a live link.
+fn retire_sense(caller: Contributor, edit tx: Tx, id: Int) -> Sense {
+  rows = access.senses_to_write(caller)
+  sense = error.found(tx.find<Sense>(rows, id))
+  if sense.author_id != access.account_id(caller.caller) and not access.is_reviewer(caller) {
+    fail error.forbidden("only its author or a reviewer may retire a sense", code: "not_author")
+  }
+
+  retired = Sense { ..copy sense, is_retired: true }
+  tx.save(rows, sense, retired)
+  retired
+}
+
 fn show_sense(reader: Reader, id: Int) -> Sense {
   error.found(db.find<Sense>(access.senses(reader), id))
 }
@@ -62,7 +78,7 @@ fn list_senses(reader: Reader, search: Search, paging: owned.Wanted<100>) -> Pag
 }
 
 pub fn matching(reader: Reader, search: Search) -> sql.Rows<Senses> {
-  var rows = access.senses(reader)
+  var rows = access.senses(reader).where("not is_retired")
   if search.language is some(tag) { rows = rows.where("language = {tag.lower_ascii()}") }
   if search.term is some(term) { rows = rows.where("term_key = {unicode.name_key(term)}") }
   rows

@@ -1,7 +1,8 @@
 import keys
+import tasks
 import server/scenarios { anonymous }
 import server/test_db
-import ./scene { add_person, enter_sense, sense_body, with_server }
+import ./scene { add_person, enter_sense, propose, sense_body, with_server }
 
 with scenarios
 with Keys, keys.KeyChecks = scene.fake_keys()
@@ -69,6 +70,46 @@ test "a retry doesn't enter a sense twice, even if a reply is lost" {
     _ = simulate(only: [:lost_reply], () => ann.post("/senses", sense_body("en", "cold")))
     expect ann.post("/senses", sense_body("en", "cold")).status() == 201
     expect ann.get("/senses").int_at("items.size") == 1
+  })
+}
+
+test "a sense that its author or a reviewer retires is no longer found or linked" {
+  with_server(() => {
+    (ann, rex) = (add_person("ann", "contributor"), add_person("rex", "reviewer"))
+    ids = ["fevre", "feaver", "fever"].map(term => enter_sense(ann, "en", term))
+    expect add_person("bo", "contributor").post("/senses/{ids[0]}/retire", "").status() == 403
+    expect ann.post("/senses/{ids[0]}/retire", "").status() == 200
+    expect rex.post("/senses/{ids[1]}/retire", "").status() == 200
+    expect ann.post("/senses/{ids[1]}/retire", "").status() == 200
+
+    expect ann.get("/senses").int_at("items.size") == 1
+    expect ann.get("/senses/{ids[0]}").json_at("is_retired") == "true"
+    expect propose(ann, ids[0], "equal", ids[2]).status() == 409
+    expect propose(ann, ids[2], "equal", ids[0]).status() == 409
+  })
+}
+
+test "a sense can't be retired while it has a live link" {
+  with_server(() => {
+    ann = add_person("ann", "contributor")
+    ends = [enter_sense(ann, "en", "fever"), enter_sense(ann, "de", "Fieber")]
+    link = propose(ann, ends[0], "equal", ends[1]).int_at("id")
+    for id in ends { expect ann.post("/senses/{id}/retire", "").status() == 409 }
+    expect ann.post("/links/{link}/withdraw", "").status() == 200
+    for id in ends { expect ann.post("/senses/{id}/retire", "").status() == 200 }
+  })
+}
+
+test "when a sense is retired and linked at once, only one of those happens" {
+  with_server(() => {
+    (ann, bo) = (add_person("ann", "contributor"), add_person("bo", "contributor"))
+    (fever, fieber) = (enter_sense(ann, "en", "fever"), enter_sense(ann, "de", "Fieber"))
+    statuses = tasks.map_index(2, i => {
+      if i == 0 { return ann.post("/senses/{fever}/retire", "").status() }
+      propose(bo, fever, "equal", fieber).status()
+    })
+
+    expect statuses == [200, 409] or statuses == [409, 201]
   })
 }
 

@@ -40,7 +40,8 @@ test "a suggestion shows its route, its register and its drift" {
     expect reply.json_at("candidates.0")
       == [
         `{"sense":{"id":3,"language":"so","term":"madax xanuun","definition":"What so means by it",`,
-        `"register":"everyday","author_id":1},"verdict":"broader","drift":1,"length":2,"support":1,`,
+        `"register":"everyday","author_id":1,"is_retired":false},`,
+        `"verdict":"broader","drift":1,"length":2,"support":1,`,
         `"route":{"verdict":"broader","steps":[{"link_id":1,"status":"approved","meaning":"keeps",`,
         `"to":{"id":2,"language":"en","term":"migraine","register":"clinical"}},`,
         `{"link_id":2,"status":"approved","meaning":"widens",`,
