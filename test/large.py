@@ -1,0 +1,198 @@
+#!/usr/bin/env python3
+"""Runs the built server on a large glossary, and on the shapes that cost a search the most."""
+import itertools
+import json
+import os
+import subprocess
+import time
+import urllib.error
+import urllib.request
+from concurrent.futures import ThreadPoolExecutor
+
+TOKEN = "the-admin-token-for-scripts"
+CAPACITY = 20_000
+senses, links = [], []
+
+
+def call(path, body=None):
+    request = urllib.request.Request(
+        os.environ["URL"] + path,
+        data=None if body is None else json.dumps(body).encode(),
+        headers={"authorization": f"Bearer {TOKEN}", "content-type": "application/json"},
+    )
+    try:
+        with urllib.request.urlopen(request, timeout=60) as reply:
+            return reply.status, reply.read()
+    except urllib.error.HTTPError as refusal:
+        return refusal.code, refusal.read()
+
+
+def wait_for_server():
+    for _ in range(600):
+        try:
+            return call("/healthz")
+        except OSError:
+            time.sleep(0.1)
+    raise SystemExit("the server didn't start")
+
+
+def sense(language, term="term", definition="definition"):
+    senses.append(f"{language}\t{term}\t{term}\t{definition}\tclinical\t1\n")
+    return len(senses)
+
+
+def link(from_id, to_id, relation="equal"):
+    links.append(f"{from_id}\t{to_id}\t{relation}\tapproved\t1\t2\n")
+
+
+def save():
+    script = (
+        "insert into account (name, role) values ('rex', 'reviewer');\n"
+        # The triggers would check each row, which is slow and isn't what this tests.
+        "alter table link disable trigger user;\n"
+        "copy sense (language, term, term_key, definition, register, author_id) from stdin;\n"
+        + "".join(senses)
+        + "\\.\ncopy link (from_id, to_id, relation, status, author_id, approved_by) from stdin;\n"
+        + "".join(links)
+        + "\\.\nalter table link enable trigger user;\nanalyze sense, link;\n"
+    )
+    psql = ["psql", "-q", "-v", "ON_ERROR_STOP=1", os.environ["DATABASE_URL"]]
+    subprocess.run(psql, input=script.encode(), check=True)
+
+
+def ordinary(concepts):
+    """Concepts in ten languages, linked through English and French, in a tree of English terms."""
+    languages = ["en", "fr", "de", "es", "ar", "so", "uk", "sw", "vi", "ti"]
+    rows = [[sense(language, f"term {n}") for language in languages] for n in range(concepts)]
+    for n, row in enumerate(rows):
+        link(row[0], row[1])
+        for pivot, other in itertools.product(row[:2], row[2:]):
+            link(pivot, other)
+        if n > 0:
+            link(row[0], rows[(n - 1) // 10][0], "broader")
+    return rows[500][5]
+
+
+def star(leaves):
+    hub = sense("en")
+    for _ in range(leaves):
+        link(hub, sense("fr"), "narrower")
+    return hub
+
+
+def clique(size):
+    """Every pair is linked, and the links contradict each other."""
+    ids = [sense("fr") for _ in range(size)]
+    for a, b in itertools.combinations(ids, 2):
+        link(a, b, ["equal", "broader", "narrower"][(a * 7 + b * b) % 3])
+    return ids[0]
+
+
+def funnel(gates, middles, targets):
+    """Many candidates that tie, each with a wide search for more support that finds nothing."""
+    source = sense("de")
+    gate_ids, middle_ids = ([sense("en") for _ in range(n)] for n in (gates, middles))
+    for gate in gate_ids:
+        link(source, gate)
+    for gate, middle in itertools.product(gate_ids, middle_ids):
+        link(gate, middle)
+    for n in range(targets):
+        target = sense("fr")
+        for k in range(gates + 1):
+            link(middle_ids[(n * 7 + k * 11) % middles], target)
+    return source
+
+
+def twin_hubs(targets):
+    """Every candidate has two routes, and the source's links are the last that a search meets."""
+    source, hubs = sense("de"), [sense("en"), sense("es")]
+    for _ in range(targets):
+        target = sense("fr")
+        for hub in hubs:
+            link(hub, target, "narrower")
+    for hub in hubs:
+        link(source, hub)
+    return source
+
+
+def maze(size, targets):
+    """The only way to the source is taken, and a search for another gets lost in a clique."""
+    source, first = sense("de"), clique(size)
+    link(source, first)
+    for n in range(targets):
+        target = sense("es")
+        link(first + 1 + n % (size - 2), target)
+        link(first + 2 + n % (size - 2), target)
+    return source
+
+
+def largest_reply():
+    """A hundred candidates, each with ten routes of eight links between the longest terms."""
+    def wordy(language):
+        return sense(language, "\U00020000" * 200, "\U00020000" * 1000)
+
+    source, targets = wordy("de"), [wordy("fr") for _ in range(100)]
+    for _ in range(10):
+        path = [source] + [wordy("en") for _ in range(7)]
+        for a, b in list(zip(path, path[1:])) + [(path[-1], target) for target in targets]:
+            link(a, b)
+    return source
+
+
+def translate(name, source, query):
+    began = time.monotonic()
+    status, body = call(f"/senses/{source}/translations?{query}")
+    print(f"{name}: {status}, {len(body)} bytes in {time.monotonic() - began:.3f} s", flush=True)
+    assert status == 200, body
+    return json.loads(body)
+
+
+def check():
+    common, full, overfull = ordinary(10_000), star(CAPACITY), star(CAPACITY + 1)
+    beside_overfull = sense("de")
+    link(beside_overfull, overfull)
+    crowded, tied, wordy = clique(200), funnel(3, 101, 4900), largest_reply()
+    twinned, lost = twin_hubs(9999), maze(140, 5000)
+    save()
+
+    reply = translate("ordinary", common, "to=ti")
+    best = reply["candidates"][0]
+    assert (best["sense"]["term"], best["verdict"], best["support"]) == ("term 500", "exact", 2)
+    assert reply["searched_links"] == 4
+    assert translate("ordinary, eight links", common, "to=ti&max_links=8")["total"] > reply["total"]
+
+    reply = translate("as many links as fit", full, "to=fr&max_links=8")
+    assert (reply["total"], reply["searched_links"]) == (CAPACITY, 8)
+    assert call(f"/senses/{overfull}/translations?to=fr")[0] == 422
+    reply = translate("cut short", beside_overfull, "to=en")
+    assert (reply["total"], reply["searched_links"]) == (1, 1)
+
+    assert translate("clique", crowded, "to=fr&max_links=8&limit=100")["total"] == 199
+    reply = translate("funnel", tied, "to=fr&max_links=8")
+    assert (reply["total"], reply["candidates"][0]["support"]) == (4900, 3)
+
+    reply = translate("twin hubs", twinned, "to=fr&max_links=8")
+    assert (reply["total"], reply["candidates"][0]["support"]) == (9999, 2)
+    reply = translate("maze", lost, "to=es&max_links=8")
+    assert (reply["total"], reply["candidates"][0]["support"]) == (5000, 1)
+
+    reply = translate("largest reply", wordy, "to=fr&max_links=8&limit=100")
+    assert [(c["length"], c["support"]) for c in reply["candidates"]] == [(8, 10)] * 100
+
+    longest = {"term": "\U00020000" * 200, "definition": "\U00020000" * 1000}
+    assert call("/senses", {"language": "zh", "register": "everyday", **longest})[0] == 201
+
+    began = time.monotonic()
+    paths = [f"/translations?from=so&term=term+{n}&to=ti" for n in range(0, 10_000, 25)]
+    with ThreadPoolExecutor(16) as pool:
+        assert all(status == 200 for status, _ in pool.map(call, paths))
+    print(f"{len(paths)} lookups, 16 at a time: {time.monotonic() - began:.3f} s")
+
+
+server = subprocess.Popen([os.environ["PROGRAM"]], env={**os.environ, "ADMIN_TOKEN": TOKEN})
+try:
+    wait_for_server()
+    check()
+finally:
+    server.terminate()
+    server.wait()
