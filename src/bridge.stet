@@ -67,7 +67,9 @@ fn corroborate(
 ) -> List<Chain> {
   (source, course_back) = (route.start(), route.reversed().course())
   var found = List<Chain>(), used_links = Set<Int>(), used_senses = Set<Int>()
-  while 1 + found.size < max_support {
+
+  // Each route needs one of the source's links to itself.
+  while 1 + found.size < min(max_support, network.link_count(source)) {
     for step in if found.is_empty() { route.steps[..] } else { found[found.size - 1].steps[..] } {
       used_links.add(step.link.id)
       used_senses.add(step.end())

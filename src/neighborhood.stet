@@ -6,8 +6,9 @@ import ./links { Link }
 
 pub data Wanted { source: Int, language: Text, max_links: Int, include_pending: Bool }
 
-// `links` has every link of every chain of up to `depth` links from the source, oldest first.
-// `targets` are their senses in the wanted language.
+// `links` has every link of every chain of up to `depth` links from the source. The nearest come
+// first, so that a search back to the source meets them early. `targets` are their senses in the
+// wanted language.
 pub data Neighborhood { links: List<Link>, targets: Set<Int>, depth: Int }
 
 // The most links that one search holds in memory.
@@ -23,7 +24,7 @@ pub fn load(edit tx: Tx, reader: Reader, wanted: Wanted) -> Neighborhood {
     if found.size + layer.count(link => not found.has(link.id)) > capacity { break }
 
     frontier.clear()
-    for link in layer {
+    for link in layer.sorted_by(link => link.id) {
       found[link.id] = link
       for sense in [link.from_id, link.to_id] {
         if reached.add(sense) { frontier.push(sense) }
@@ -41,7 +42,7 @@ pub fn load(edit tx: Tx, reader: Reader, wanted: Wanted) -> Neighborhood {
     select id from {access.senses(reader)}
     where id = any({reached.keys()}) and language = {wanted.language}
     """)
-  Neighborhood { links: found.values().sorted_by(link => link.id), targets: Set.of(targets), depth }
+  Neighborhood { links: found.values(), targets: Set.of(targets), depth }
 }
 
 // If there are more than `capacity`, it returns just enough to show that.

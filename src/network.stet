@@ -15,6 +15,8 @@ pub fn Network.new(links: [Link]) -> Network {
   Network { steps_from }
 }
 
+pub fn Network.link_count(self, sense: Int) -> Int { @steps_from.get(sense)?.size else 0 }
+
 // The end of a chain. `previous` is the position of the visit that `step` left from, which is none
 // if it left from the search's start.
 pub data Visit { step: Step, course: Course, length: Int, previous: Int? }

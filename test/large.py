@@ -104,7 +104,7 @@ def funnel(gates, middles, targets):
 
 
 def twin_hubs(targets):
-    """Every candidate has two routes, and the source's links are the last that a search meets."""
+    """Every candidate has two routes, and the source's links are the newest."""
     source, hubs = sense("de"), [sense("en"), sense("es")]
     for _ in range(targets):
         target = sense("fr")
@@ -153,6 +153,9 @@ def check():
     link(beside_overfull, overfull)
     crowded, tied, wordy = clique(200), funnel(3, 101, 4900), largest_reply()
     twinned, lost = twin_hubs(9999), maze(140, 5000)
+    # A second link from the source means that each candidate's search does have to be made.
+    teased = maze(140, 500)
+    link(teased, sense("en"))
     save()
 
     reply = translate("ordinary", common, "to=ti")
@@ -175,6 +178,8 @@ def check():
     assert (reply["total"], reply["candidates"][0]["support"]) == (9999, 2)
     reply = translate("maze", lost, "to=es&max_links=8")
     assert (reply["total"], reply["candidates"][0]["support"]) == (5000, 1)
+    reply = translate("maze with a dead end", teased, "to=es&max_links=8")
+    assert (reply["total"], reply["candidates"][0]["support"]) == (500, 1)
 
     reply = translate("largest reply", wordy, "to=fr&max_links=8&limit=100")
     assert [(c["length"], c["support"]) for c in reply["candidates"]] == [(8, 10)] * 100
