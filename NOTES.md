@@ -15,3 +15,17 @@
 4. A link counts as approved only if a reviewer other than its author approved it, and a rejected link is never followed.
 5. What a reviewer approved can't be reworded afterwards.
 6. The same evidence is never counted twice as support.
+
+## Other rules
+
+- A candidate's route is its shortest, except that any approved route comes before one with a pending link, and then any certain route before an uncertain one.
+- A route may pass through any language, including the source's and the target's, but never through one sense twice. `to` may be the source's own language, which finds the everyday word for a clinical one.
+- Support is counted up to 10, by taking the shortest remaining route each time. So it can be lower than the best choice of routes would give, but never higher. A route with a pending link doesn't support an approved one.
+- Candidates with the same length and support are ordered approved first, then by less drift, and then oldest first.
+- `GET /translations` gives five senses to a page, and the first 20 candidates of each.
+- Two senses have at most one pending or approved link between them. To correct it, reject or withdraw it, and propose another.
+- Senses and links are never edited or deleted. A retired sense can still be read by its id, but isn't listed and can't be linked.
+- Looking up a term ignores case and outer spaces, but not accents. Turkish İ and ı aren't matched with i and I.
+- A language is a tag such as `en` or `pt-BR`, in any case. `pt` and `pt-BR` are different languages.
+- A term is one line of up to 200 characters, a definition of up to 1,000, and an account's name of up to 100.
+- Only the admin makes accounts, so contributors are trusted and have no quota. An account's role can't be changed, and its approvals stand after its token is revoked.
