@@ -132,21 +132,4 @@ pub proof fn verdict_never_misleads(chain: Chain, fitting: Set<Int>) {
   claim if chain.verdict() is :exact | :unconfirmed | :narrower and fitting.has(chain.end()) {
     fitting.has(chain.start())
   }
-
-  holds_up_to(chain, fitting, chain.steps.size - 1)
-}
-
-proof fn holds_up_to(chain: Chain, fitting: Set<Int>, at: Int) {
-  require every step in chain.steps { is_truthful(step.link, fitting) }
-  require 0 <= at < chain.steps.size
-
-  claim if not chain.course().has_narrowed and fitting.has(chain.start()) {
-    fitting.has(chain.steps[at].end())
-  }
-
-  claim if not chain.course().has_widened and fitting.has(chain.steps[at].end()) {
-    fitting.has(chain.start())
-  }
-
-  if at > 0 { holds_up_to(chain, fitting, at - 1) }
 }
