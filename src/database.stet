@@ -118,5 +118,36 @@ pub Migrations is db.Schema {
         """,
       message: "a retired sense can't be linked",
     ),
+    // The only way to be approved is then the update that `link_moves_through_review` allows.
+    db_rules.on_insert(
+      "new_link_awaits_review",
+      "link",
+      "new.status = 'pending' and new.approved_by is null and new.rejected_by is null",
+    ),
+    db_rules.on_update(
+      "link_is_signed_as_it_is_decided",
+      "link",
+      """
+        (new.approved_by is not distinct from old.approved_by
+            or (old.status = 'pending' and new.status = 'approved'))
+          and (new.rejected_by is not distinct from old.rejected_by
+            or (old.status <> 'rejected' and new.status = 'rejected'))
+        """,
+    ),
+    db.step("index_link_by_approver", "create index link_by_approver on link (approved_by)"),
+    // Unlike a rule about a write, this also reads the links that were stored before it.
+    db_rules.always(
+      "approver_is_a_reviewer",
+      "link",
+      """
+        status <> 'approved' or exists (
+          select 1 from account where id = link.approved_by and role in ('reviewer', 'admin'))
+        """,
+    ),
+    db_rules.on_update(
+      "account_keeps_its_role",
+      "account",
+      "new.id = old.id and new.role = old.role",
+    ),
   ]
 }

@@ -1,0 +1,129 @@
+// What the database refuses by itself, whichever program sends the statement.
+import keys
+import sql
+import server/scenarios
+import server/test_db
+import ./main as server
+import ./scene { add_person, admin, enter_sense, propose, with_server }
+
+with scenarios
+with Keys, keys.KeyChecks = scene.fake_keys()
+
+// Account 2 is a contributor, 3 a reviewer and 4 a reader. Link 1 joins senses 1 and 2, and is
+// approved. Link 2 joins 2 and 3, and is pending. Sense 4 has no link.
+fn with_glossary(steps: fn()) {
+  with_server(() => {
+    (ann, rex) = (add_person("ann", "contributor"), add_person("rex", "reviewer"))
+    _ = add_person("ida", "reader")
+    for language in ["en", "de", "fr", "es"] { _ = enter_sense(ann, language, "x") }
+    _ = (propose(ann, 1, "equal", 2), propose(ann, 2, "equal", 3))
+    expect rex.post("/links/1/approve", "").status() == 200
+    steps()
+  })
+}
+
+// Returns "done", or else the refusal's words, which name the rule.
+fn outcome(statement: sql.Statement) -> Text {
+  with db.Pool = db.new_pool(), db.Db = test_db.of_scene() {
+    changed = db.execute(statement) catch e {
+      return "{e.detail()}".trim_prefix("it broke the rule ")
+    }
+
+    if changed > 0 { "done" } else { "no rows" }
+  }
+}
+
+fn add_link(status: Str, approved_by: Int?, rejected_by: Int?) -> Text {
+  outcome("""
+    insert into link (from_id, to_id, relation, author_id, status, approved_by, rejected_by)
+    values (3, 4, 'equal', 2, {status}, {approved_by}, {rejected_by})
+    """)
+}
+
+test "a new link is pending and unsigned" {
+  with_glossary(() => {
+    for (status, approved_by, rejected_by) in [
+      ("approved", some(4), none),
+      ("approved", some(3), none),
+      ("pending", some(3), none),
+      ("pending", none, some(3)),
+      ("rejected", none, none),
+    ] {
+      expect add_link(status, approved_by, rejected_by) == "new_link_awaits_review"
+    }
+
+    expect add_link("pending", none, none) == "done"
+  })
+}
+
+test "a link's signatures are given with its decisions, and never change" {
+  with_glossary(() => {
+    rule = "link_is_signed_as_it_is_decided"
+    expect outcome("update link set approved_by = 4 where id = 1") == rule
+    expect outcome("update link set approved_by = 1 where id = 1") == rule
+    expect outcome("update link set approved_by = 3 where id = 2") == rule
+    expect outcome("update link set rejected_by = 3 where id = 1") == rule
+    expect outcome("update link set status = 'rejected', approved_by = null where id = 1") == rule
+    expect outcome("update link set status = 'rejected', rejected_by = 3 where id = 1") == "done"
+    expect outcome("update link set rejected_by = 1 where id = 1") == rule
+  })
+}
+
+test "a reader can't become a link's approver by a change of accounts" {
+  with_glossary(() => {
+    expect outcome("update account set role = 'reviewer' where id = 4") == "account_keeps_its_role"
+    expect outcome("update account set role = 'reader' where id = 3") == "approver_is_a_reviewer"
+    expect outcome("update account set id = 9 where id = 4") == "account_keeps_its_role"
+    expect outcome("""
+      with gone as (delete from account where id = 3 returning id)
+      insert into account (id, name, role) select id, 'ida', 'reader' from gone
+      """)
+      == "approver_is_a_reviewer"
+
+    // Revoking a reviewer's token leaves their approvals.
+    expect admin().delete("/accounts/3/token").status() == 204
+    expect admin().get("/links/1").text_at("status") == "approved"
+  })
+}
+
+// Runs the server on a database from before it refused such rows, with one link that was stored
+// as approved by someone in this role.
+fn with_old_approval(role: Str, steps: fn()) {
+  test_db.run(server.main, Migrations.steps[..12], autostart: false, () => {
+    expect outcome("insert into account (name, role) values ('rex', {role})") == "done"
+    expect outcome("""
+      insert into sense (language, term, term_key, definition, register, author_id)
+      values ('en', 'x', 'x', 'x', 'clinical', 1), ('de', 'x', 'x', 'x', 'clinical', 1)
+      """)
+      == "done"
+    expect outcome("""
+      insert into link (from_id, to_id, relation, author_id, status, approved_by)
+      values (1, 2, 'equal', 1, 'approved', 2)
+      """)
+      == "done"
+    steps()
+  })
+}
+
+fn start_server() {
+  scenarios.start([])
+  expect scenarios.becomes_true(10s, () => admin().get("/healthz").end is :status(200))
+}
+
+test "an upgrade keeps a reviewer's approval" {
+  with_old_approval("reviewer", () => {
+    start_server()
+    expect admin().get("/senses/1/translations?to=de").text_at("candidates.0.verdict") == "exact"
+  })
+}
+
+test "an upgrade stops at a reader's approval, until that link is rejected" {
+  with_old_approval("reader", () => {
+    refused = scenarios.run_command("")
+    expect refused.exit_code == 2 and refused.stderr.contains("approver_is_a_reviewer")
+
+    expect outcome("update link set status = 'rejected', rejected_by = 1") == "done"
+    start_server()
+    expect admin().get("/senses/1/translations?to=de").int_at("total") == 0
+  })
+}
