@@ -149,5 +149,14 @@ pub Migrations is db.Schema {
       "account",
       "new.id = old.id and new.role = old.role",
     ),
+    // A new `term_key` would show a sense's approved translations under another word.
+    db_rules.on_update(
+      "sense_keeps_its_identity",
+      "sense",
+      "new.id = old.id and new.term_key = old.term_key and new.author_id = old.author_id",
+    ),
+    db_rules.on_update("link_keeps_its_id", "link", "new.id = old.id"),
+    db_rules.on_delete("sense_is_never_deleted", "sense", "false"),
+    db_rules.on_delete("link_is_never_deleted", "link", "false"),
   ]
 }

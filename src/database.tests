@@ -86,6 +86,49 @@ test "a reader can't become a link's approver by a change of accounts" {
   })
 }
 
+test "a sense keeps its key, its id and its author, and a link keeps its id" {
+  with_glossary(() => {
+    rule = "sense_keeps_its_identity"
+    expect outcome("update sense set term_key = 'flu' where id = 1") == rule
+    expect outcome("update sense set id = 9 where id = 4") == rule
+    expect outcome("update sense set author_id = 1 where id = 1") == rule
+    expect outcome("update link set id = 9 where id = 1") == "link_keeps_its_id"
+    expect outcome("update sense set is_retired = true where id = 4") == "done"
+  })
+}
+
+test "no sense or link is deleted, even to be put back with other words" {
+  with_glossary(() => {
+    for id in [1, 2] {
+      expect outcome("delete from link where id = {id}") == "link_is_never_deleted"
+    }
+
+    expect outcome("delete from sense where id = 4") == "sense_is_never_deleted"
+    expect outcome("""
+      with gone as (delete from sense where id = 1 returning id)
+      insert into sense (id, language, term, term_key, definition, register, author_id)
+      select id, 'en', 'flu', 'flu', 'flu', 'clinical', 2 from gone
+      """)
+      == "sense_is_never_deleted"
+    expect outcome("truncate link") == "it failed"  // This refusal doesn't name its rule.
+    expect admin().get("/links").int_at("items.size") == 2
+  })
+}
+
+// A column that's added later fails this, until it has a rule or is listed as one that may change.
+test "every column of a sense and a link has been given a rule" {
+  with_server(() => {
+    columns = test_db.rows("""
+      select string_agg(column_name, ' ' order by ordinal_position) from information_schema.columns
+      where table_name in ('link', 'sense') group by table_name order by table_name
+      """)
+    expect columns.map(row => row[0] else "") == [
+      "id from_id to_id relation status author_id approved_by rejected_by",
+      "id language term term_key definition register author_id is_retired",
+    ]
+  })
+}
+
 // Runs the server on a database from before it refused such rows, with one link that was stored
 // as approved by someone in this role.
 fn with_old_approval(role: Str, steps: fn()) {
