@@ -23,8 +23,9 @@ pub fn candidates(
   source: Int,
   targets: Set<Int>,
   max_links: Int,
+  include_pending: Bool,
 ) -> List<Candidate> {
-  network = Network(links)
+  network = Network(links, include_pending)
   search = network.search(source, max_links, _ => :visit)
   var arrivals = Map<Int, List<Visit>>(), distances = Map<Int, Int>()
   for visit in search.visits {

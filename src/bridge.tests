@@ -2,7 +2,7 @@ import random
 import ./links { Relation, Status }
 
 // Reads links such as "0=1 1<2 3>2?", where "1<2" says that 2 is broader than 1, and "?" that the
-// link is pending.
+// link is pending, "x" that it was rejected, and "w" that it was withdrawn.
 fn parse_links(text: Str) -> List<Link> {
   words = text.words().list()
   List.filled_by(words.size, id => {
@@ -13,7 +13,13 @@ fn parse_links(text: Str) -> List<Link> {
       else => :narrower
     }
 
-    status: Status = if word.ends_with("?") { :pending } else { :approved }
+    status: Status = match word[3..] {
+      "?" => :pending
+      "x" => :rejected
+      "w" => :withdrawn
+      else => :approved
+    }
+
     Link { id, from_id: word[0] - '0', to_id: word[2] - '0', relation, status, author_id: 1 }
   })
 }
@@ -23,7 +29,7 @@ fn Chain.described(self) -> Text { "{@senses().map(id => "{id}").join("")} {@ver
 
 // Every example translates sense 0 into sense 9.
 fn to_nine(text: Str, max_links: Int = 4) -> Candidate? {
-  candidates(parse_links(text), 0, Set.of([9]), max_links).first().map(found => copy found)
+  candidates(parse_links(text), 0, Set.of([9]), max_links, true).first().map(found => copy found)
 }
 
 fn route(text: Str, max_links: Int = 4) -> Text {
@@ -56,6 +62,18 @@ test "when equally short routes disagree, the translation isn't called exact" {
   expect route("0=1 1=9 0=2 2>9") == "029 narrower" and conflict("0=1 1=9 0=2 2>9") == "019 exact"
 }
 
+test "a rejected or a withdrawn link isn't followed, even if it was loaded" {
+  mark = each("x", "w")
+  expect route("0=9{mark}") == "none" and route("0=1 1=9{mark}") == "none"
+  expect route("0=9{mark} 0=1? 1<9") == "019 broader"
+  expect support("0=9? 0=1 1=9{mark}") == 1 and conflict("0=9? 0<9{mark}") == "none"
+}
+
+test "a pending link is only followed on request, even if it was loaded" {
+  found = candidates(parse_links("0=8 0=9?"), 0, Set.of([8, 9]), 4, false)
+  expect found.map(one => one.route.end()) == [8]
+}
+
 fn support(text: Str) -> Int { to_nine(text)?.support() else 0 }
 
 expect support("0=9") == 1
@@ -86,12 +104,12 @@ test "support is counted up to ten" {
     }
   }
 
-  expect candidates(given, 0, Set.of([1]), 4)[0].support() == 10
+  expect candidates(given, 0, Set.of([1]), 4, true)[0].support() == 10
 }
 
 test "candidates rank by length, then by support, and then by drift" {
   given = parse_links("0=1 0=2 0=3 1<5 1=6 2=7 3=7 0<8")
-  found = candidates(given, 0, Set.of([5, 6, 7, 8]), 2)
+  found = candidates(given, 0, Set.of([5, 6, 7, 8]), 2, true)
   expect found.map(one => one.route.end()) == [8, 7, 6, 5]
 }
 
@@ -173,7 +191,7 @@ fn overlap(a: [Int], b: [Int]) -> Bool { a == b or a[1..a.size - 1].any(sense =>
 
 fn compare_with_model(given: [Link], max_links: Int) {
   paths = all_paths(given, max_links)
-  found = candidates(given, 0, Set.of([0, 3, 4, 5]), max_links)
+  found = candidates(given, 0, Set.of([0, 3, 4, 5]), max_links, true)
   expect found.map(one => one.route.end()).sorted()
     == [3, 4, 5].filter(target => paths.any(path => path.end() == target))
 

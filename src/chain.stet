@@ -3,8 +3,9 @@
 import json { Json }
 import ./links { Link }
 
-// A link that's followed in one direction.
-pub data Step { link: Link, is_forward: Bool }
+// A link that's followed in one direction. It can't be a rejected or a withdrawn one, which a
+// verdict would take for pending.
+pub data Step { link: Link, is_forward: Bool } where link.status is :pending | :approved
 
 pub type Effect = keeps | widens | narrows
 pub Effect is Json

@@ -27,9 +27,9 @@ test "a link to a broader sense narrows when it's followed backward" {
 test "a course is the same whether it's worked out by steps or all at once" (
   first: Relation,
   rest: List<Relation>,
-  status: Status,
+  is_pending: Bool,
 ) {
-  chain = chain_of([first] + rest, status)
+  chain = chain_of([first] + rest, if is_pending { :pending } else { :approved })
   var course = Course {}
   for step in chain.steps { course = course.after(step) }
   expect course == chain.course()

@@ -1,13 +1,22 @@
 // Some links, and a breadth-first search along them.
 import ./chain { Chain, Course, Step }
-import ./links { Link }
+import ./links { Link, Status }
 
 pub type Network { steps_from: Map<Int, List<Step>> }
 
-// Between equally good chains, a search finds the one whose links come earlier in `links`.
-pub fn Network.new(links: [Link]) -> Network {
+table is_followed(status: Status, include_pending: Bool) -> Bool {
+  :approved               | _     => true
+  :pending                | true  => true
+  :pending                | false => false
+  :rejected or :withdrawn | _     => false
+}
+
+// Leaves out the links that mustn't be followed, whatever was loaded. Between equally good chains,
+// a search finds the one whose links come earlier in `links`.
+pub fn Network.new(links: [Link], include_pending: Bool) -> Network {
   var steps_from = Map<Int, List<Step>>()
   for link in links {
+    if not is_followed(link.status, include_pending) { continue }
     steps_from.get_or_insert(link.from_id, []).push(Step { link, is_forward: true })
     steps_from.get_or_insert(link.to_id, []).push(Step { link, is_forward: false })
   }

@@ -77,7 +77,9 @@ fn translate(
 
   nearby = db.snapshot(tx => neighborhood.load(edit tx, reader, wanted))
   (total, shown) = request.compute(() => {
-    all = bridge.candidates(nearby.links, wanted.source, nearby.targets, nearby.depth)
+    all = bridge.candidates(
+      nearby.links, wanted.source, nearby.targets, nearby.depth, wanted.include_pending,
+    )
     (all.size, copy all[min(window.offset, all.size)..].first_items(window.limit))
   })
 
