@@ -1,7 +1,7 @@
 // Finds the senses that a source sense can be translated by, and ranks them.
 import ./chain { Chain, Course }
 import ./links { Link }
-import ./network { Network, Visit }
+import ./network { Network, Search, Visit, followed }
 
 pub data Candidate {
   route: Chain,
@@ -17,6 +17,34 @@ pub fn Candidate.support(self) -> Int { 1 + @corroboration.size }
 // Each route takes a search to find, and has a place in the reply.
 const max_support = 10
 
+// The route runs from `source` to `target` along at most `max_links` of these links, and never
+// comes to a sense twice.
+pub spec fn is_route(
+  route: Chain,
+  source: Int,
+  target: Int,
+  links: [Link],
+  max_links: Int,
+) -> Bool {
+  route.start() == source
+    and route.end() == target
+    and route.steps.size <= max_links
+    and chain.never_returns(route.steps)
+    and every step in route.steps { links.has(step.link) }
+}
+
+// That goes for each of a candidate's routes.
+pub spec fn Candidate.is_reached(self, source: Int, links: [Link], max_links: Int) -> Bool {
+  target = @route.end()
+  is_route(@route, source, target, links, max_links)
+    and every other in @corroboration { is_route(other, source, target, links, max_links) }
+    and if @conflict is some(other) {
+      is_route(other, source, target, links, max_links)
+    } else {
+      true
+    }
+}
+
 // Returns a candidate for each of `targets` that's within `max_links` of `source`, best first.
 pub fn candidates(
   links: [Link],
@@ -25,26 +53,55 @@ pub fn candidates(
   max_links: Int,
   include_pending: Bool,
 ) -> List<Candidate> {
+  claim every one in result {
+    targets.has(one.route.end())
+      and one.is_reached(source, followed(links, include_pending), max_links)
+  }
+
   network = Network(links, include_pending)
   search = network.search(source, max_links, _ => :visit)
   var arrivals = Map<Int, List<Visit>>(), distances = Map<Int, Int>()
   for visit in search.visits {
+    invariant every sense, visits in arrivals {
+      targets.has(sense) and arrive_at(search, visits, sense)
+    }
+
     sense = visit.step.end()
     if not distances.has(sense) { distances[sense] = visit.length }
     if targets.has(sense) { arrivals.get_or_insert(sense, []).push(visit) }
   }
 
-  ranked(arrivals.map((_, visits) => {
-    // If equally good routes disagree, the one that admits to drift is the safer one to show.
-    best_first = visits.sorted_by(visit => (weakness(visit), not has_drifted(visit.course)))
-    rival = best_first[1..].first_where(other => weakness(other) == weakness(best_first[0]))
-    route = search.chain_to(best_first[0])
-    Candidate {
-      corroboration: corroborate(route, network, distances, max_links),
-      route,
-      conflict: rival.map(other => search.chain_to(other)),
+  var found = List<Candidate>()
+  for target, visits in arrivals {
+    invariant every one in found {
+      targets.has(one.route.end()) and one.is_reached(source, network.links, max_links)
     }
-  }))
+
+    (route, conflict) = best_routes(search, target, visits)
+    corroboration = corroborate(route, network, distances, max_links)
+    found.push(Candidate { route, corroboration, conflict })
+  }
+
+  ranked(found)
+}
+
+// Returns the route to show among those that arrive at `target`, and any that's as good but has
+// another verdict.
+fn best_routes(search: Search, target: Int, arrivals: [Visit]) -> (Chain, Chain?) {
+  proved require arrive_at(search, arrivals, target)
+  claim any visit in arrivals { result.0.steps == visit.steps }
+  claim if result.1 is some(other) {
+    any visit in arrivals { other.steps == visit.steps }
+  }
+
+  // If equally good routes disagree, the one that admits to drift is the safer one to show.
+  best_first = arrivals.sorted_by(visit => (weakness(visit), not has_drifted(visit.course)))
+  rival = best_first[1..].first_where(other => weakness(other) == weakness(best_first[0]))
+  (search.chain_to(best_first[0]), rival.map(other => search.chain_to(other)))
+}
+
+spec fn arrive_at(search: Search, visits: [Visit], target: Int) -> Bool {
+  every visit in visits { search.visits.has(visit) and visit.step.end() == target }
 }
 
 // Approved links count first, so that a pending one can't change what they say. An uncertain route
@@ -66,11 +123,19 @@ fn corroborate(
   distances: Map<Int, Int>,
   max_links: Int,
 ) -> List<Chain> {
+  claim every other in result {
+    is_route(other, route.start(), route.end(), network.links, max_links)
+  }
+
   (source, course_back) = (route.start(), route.reversed().course())
   var found = List<Chain>(), used_links = Set<Int>(), used_senses = Set<Int>()
 
   // Each route needs one of the source's links to itself.
   while 1 + found.size < min(max_support, network.link_count(source)) {
+    invariant every other in found {
+      is_route(other, source, route.end(), network.links, max_links)
+    }
+
     for step in if found.is_empty() { route.steps[..] } else { found[found.size - 1].steps[..] } {
       used_links.add(step.link.id)
       used_senses.add(step.end())

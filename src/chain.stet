@@ -5,7 +5,8 @@ import ./links { Link }
 
 // A link that's followed in one direction. It can't be a rejected or a withdrawn one, which a
 // verdict would take for pending.
-pub data Step { link: Link, is_forward: Bool } where link.status is :pending | :approved
+pub data Step { link: Link, is_forward: Bool }
+  where link.status is :pending | :approved, link.from_id != link.to_id
 
 pub type Effect = keeps | widens | narrows
 pub Effect is Json
@@ -71,16 +72,29 @@ pub type Chain { pub readonly steps: List<Step> }
   claim every i in 1..@steps.size { @steps[i - 1].end() == @steps[i].start() }
 
 pub fn Chain.new(take steps: List<Step>) -> Chain {
-  require steps.size > 0
-  require every i in 1..steps.size { steps[i - 1].end() == steps[i].start() }
+  proved require steps.size > 0
+  proved require every i in 1..steps.size { steps[i - 1].end() == steps[i].start() }
 
   Chain { steps }
 }
 
 pub fn Chain.start(self) -> Int { @steps[0].start() }
 pub fn Chain.end(self) -> Int { @steps[@steps.size - 1].end() }
-pub fn Chain.reversed(self) -> Chain { Chain(@steps.reversed().map(step => step.reversed())) }
 pub fn Chain.count(self, effect: Effect) -> Int { @steps.count(step => step.effect() == effect) }
+
+pub fn Chain.reversed(self) -> Chain {
+  claim result.steps.size == @steps.size
+  claim every i, step in result.steps { step == @steps[@steps.size - 1 - i].reversed() }
+
+  Chain(@steps.reversed().map(step => step.reversed()))
+}
+
+// No step comes to a sense that it, or an earlier one, has left.
+pub spec fn never_returns(steps: [Step]) -> Bool {
+  every j in 0..steps.size {
+    every i in 0..=j { steps[i].start() != steps[j].end() }
+  }
+}
 
 // How far the meaning may have drifted. A narrowing doesn't undo a widening, since it may pick out
 // another part of the wider meaning.

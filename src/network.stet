@@ -2,7 +2,10 @@
 import ./chain { Chain, Course, Step }
 import ./links { Link, Status }
 
-pub type Network { steps_from: Map<Int, List<Step>> }
+pub type Network { steps_from: Map<Int, List<Step>>, pub readonly links: ProofOnly<List<Link>> }
+  claim every sense, steps in @steps_from {
+    every step in steps { step.start() == sense and @links.has(step.link) }
+  }
 
 table is_followed(status: Status, include_pending: Bool) -> Bool {
   :approved               | _     => true
@@ -11,40 +14,89 @@ table is_followed(status: Status, include_pending: Bool) -> Bool {
   :rejected or :withdrawn | _     => false
 }
 
+pub spec fn followed(links: [Link], include_pending: Bool) -> [Link] {
+  links.filter(link => link.status == :approved or (link.status == :pending and include_pending))
+}
+
 // Leaves out the links that mustn't be followed, whatever was loaded. Between equally good chains,
 // a search finds the one whose links come earlier in `links`.
 pub fn Network.new(links: [Link], include_pending: Bool) -> Network {
+  claim result.links == followed(links, include_pending)
+
+  spec kept = followed(links, include_pending)
   var steps_from = Map<Int, List<Step>>()
   for link in links {
+    invariant every sense, steps in steps_from {
+      every step in steps { step.start() == sense and kept.has(step.link) }
+    }
+
     if not is_followed(link.status, include_pending) { continue }
     steps_from.get_or_insert(link.from_id, []).push(Step { link, is_forward: true })
     steps_from.get_or_insert(link.to_id, []).push(Step { link, is_forward: false })
   }
 
-  Network { steps_from }
+  Network { steps_from, links: proof_only(kept) }
 }
 
 pub fn Network.link_count(self, sense: Int) -> Int { @steps_from.get(sense)?.size else 0 }
 
 // The end of a chain. `previous` is the position of the visit that `step` left from, which is none
-// if it left from the search's start.
-pub data Visit { step: Step, course: Course, length: Int, previous: Int? }
+// if it left from the search's start. `steps` is the whole chain, which only proofs keep.
+pub type Visit {
+  pub readonly step: Step,
+  pub readonly course: Course,
+  pub readonly length: Int,
+  previous: Int?,
+  pub readonly steps: ProofOnly<List<Step>>,
+}
+  claim @length == @steps.size and @length > 0 and @steps[@length - 1] == @step
+  claim every i in 1..@steps.size { @steps[i - 1].end() == @steps[i].start() }
+  claim chain.never_returns(@steps)
+  claim @course.has_widened == @steps.any(step => step.effect() == :widens)
+  claim @course.has_narrowed == @steps.any(step => step.effect() == :narrows)
+  claim @course.is_unapproved == @steps.any(step => not step.is_approved())
 
 // A search's visits, shortest first.
 pub type Search { pub readonly visits: List<Visit> }
+  claim every at, visit in @visits {
+    if visit.previous is some(earlier) { 0 <= earlier < at }
+  }
+  claim every visit in @visits {
+    visit.steps == steps_to(@visits, visit.previous) + [visit.step]
+  }
+
+spec fn steps_to(visits: [Visit], last: Int?) -> [Step] {
+  if last is some(at) and 0 <= at < visits.size { visits[at].steps } else { [] }
+}
 
 pub type Choice = visit | skip | visit_and_stop
 
 // A sense is visited once for each course that reaches it, since the shortest chain may drift where
 // a longer one doesn't. No chain comes to the same sense twice.
 pub fn Network.search(self, start: Int, max_links: Int, choose: fn(Visit) -> Choice) -> Search {
+  claim every visit in result.visits { @has_chain(start, max_links, visit.steps) }
+
   var search = Search { visits: [] }, seen = Set<(Int, Course)>()
   var sense = start, course = Course {}, length = 0, previous: Int? = none
   while length < max_links {
+    invariant search.is_at(previous, start, sense, course, length)
+    invariant every visit in search.visits { @has_chain(start, max_links, visit.steps) }
+
     if @steps_from.get(sense) is some(steps) {
       for step in steps {
-        next = Visit { step, course: course.after(step), length: length + 1, previous }
-        if seen.has((step.end(), next.course)) or search.has_left(previous, step.end()) { continue }
+        invariant search.is_at(previous, start, sense, course, length)
+        invariant every visit in search.visits { @has_chain(start, max_links, visit.steps) }
+
+        next_course = course.after(step)
+        if seen.has((step.end(), next_course)) or search.has_left(previous, step.end()) { continue }
+
+        next = Visit {
+          step,
+          course: next_course,
+          length: length + 1,
+          previous,
+          steps: proof_only(steps_to(search.visits, previous) + [step]),
+        }
 
         choice = choose(next)
         if choice == :skip { continue }
@@ -62,10 +114,38 @@ pub fn Network.search(self, start: Int, max_links: Int, choose: fn(Visit) -> Cho
   search
 }
 
+// The steps leave from `start`, and follow at most `max_links` of this network's links.
+pub spec fn Network.has_chain(self, start: Int, max_links: Int, steps: [Step]) -> Bool {
+  0 < steps.size <= max_links
+    and steps[0].start() == start
+    and every step in steps { @links.has(step.link) }
+}
+
+// The search is going on from the visit at `previous`, or else from its start.
+spec fn Search.is_at(
+  self,
+  previous: Int?,
+  start: Int,
+  sense: Int,
+  course: Course,
+  length: Int,
+) -> Bool {
+  at = previous else return sense == start and course == Course {} and length == 0
+  0 <= at < @visits.size
+    and @visits[at].step.end() == sense
+    and @visits[at].course == course
+    and @visits[at].length == length
+}
+
 // Returns true if the chain that ends with the visit at `last` has a step from `sense`.
 fn Search.has_left(self, last: Int?, sense: Int) -> Bool {
+  claim result == steps_to(@visits, last).any(step => step.start() == sense)
+
   var previous = last
   while previous is some(at) {
+    invariant steps_to(@visits, last).any(step => step.start() == sense)
+      == steps_to(@visits, previous).any(step => step.start() == sense)
+
     if @visits[at].step.start() == sense { return true }
     previous = @visits[at].previous
   }
@@ -75,8 +155,14 @@ fn Search.has_left(self, last: Int?, sense: Int) -> Bool {
 
 // Returns the chain from the search's start to one of its visits.
 pub fn Search.chain_to(self, last: Visit) -> Chain {
+  proved require @visits.has(last)
+  claim result.steps == last.steps
+  claim result.course() == last.course
+
   var steps: List<Step> = [last.step], previous = last.previous
   while previous is some(at) {
+    invariant last.steps == steps_to(@visits, previous) + steps.reversed()
+
     steps.push(@visits[at].step)
     previous = @visits[at].previous
   }
