@@ -3,12 +3,40 @@ import ./chain { Chain, Course }
 import ./links { Link }
 import ./network { Network, Search, Visit, followed }
 
-pub data Candidate {
-  route: Chain,
-  // More routes that say the same. No two of these and `route` share a link or an inner sense.
-  corroboration: List<Chain>,
+pub type Candidate {
+  pub readonly route: Chain,
+  // More routes that say the same.
+  pub readonly corroboration: List<Chain>,
   // A route that's as good, but has another verdict. The links then contradict each other.
-  conflict: Chain?,
+  pub readonly conflict: Chain?,
+}
+  claim supports(@corroboration, @route)
+  claim if @conflict is some(other) { disputes(other, @route) }
+
+// Each of `others` widens, narrows and waits for review just if `route` does, and no evidence is
+// counted twice among all of them.
+pub spec fn supports(others: [Chain], route: Chain) -> Bool {
+  every j, other in others {
+    other.course() == route.course()
+      and are_independent(route, other)
+      and every i in 0..j { are_independent(others[i], other) }
+  }
+}
+
+// They share no link, and no sense between their ends.
+pub spec fn are_independent(a: Chain, b: Chain) -> Bool {
+  every i, one in a.steps {
+    every j, other in b.steps {
+      one.link.id != other.link.id and (i == 0 or j == 0 or one.start() != other.start())
+    }
+  }
+}
+
+// A translation that's disputed is never called exact.
+pub spec fn disputes(other: Chain, route: Chain) -> Bool {
+  other.steps.size == route.steps.size
+    and other.verdict() != route.verdict()
+    and route.verdict() != :exact
 }
 
 pub fn Candidate.length(self) -> Int { @route.steps.size }
@@ -45,6 +73,12 @@ pub spec fn Candidate.is_reached(self, source: Int, links: [Link], max_links: In
     }
 }
 
+pub spec fn are_different_words(found: [Candidate]) -> Bool {
+  every j, one in found {
+    every i in 0..j { found[i].route.end() != one.route.end() }
+  }
+}
+
 // Returns a candidate for each of `targets` that's within `max_links` of `source`, best first.
 pub fn candidates(
   links: [Link],
@@ -57,6 +91,8 @@ pub fn candidates(
     targets.has(one.route.end())
       and one.is_reached(source, followed(links, include_pending), max_links)
   }
+
+  claim are_different_words(result)
 
   network = Network(links, include_pending)
   search = network.search(source, max_links, _ => :visit)
@@ -77,6 +113,9 @@ pub fn candidates(
       targets.has(one.route.end()) and one.is_reached(source, network.links, max_links)
     }
 
+    invariant every one in found { not _rest.has(one.route.end()) }
+    invariant are_different_words(found)
+
     (route, conflict) = best_routes(search, target, visits)
     corroboration = corroborate(route, network, distances, max_links)
     found.push(Candidate { route, corroboration, conflict })
@@ -94,10 +133,20 @@ fn best_routes(search: Search, target: Int, arrivals: [Visit]) -> (Chain, Chain?
     any visit in arrivals { other.steps == visit.steps }
   }
 
+  claim if result.1 is some(other) { disputes(other, result.0) }
+
   // If equally good routes disagree, the one that admits to drift is the safer one to show.
   best_first = arrivals.sorted_by(visit => (weakness(visit), not has_drifted(visit.course)))
-  rival = best_first[1..].first_where(other => weakness(other) == weakness(best_first[0]))
-  (search.chain_to(best_first[0]), rival.map(other => search.chain_to(other)))
+  best = best_first[0]
+  route = search.chain_to(best)
+  rival = best_first.first_where(other => {
+    weakness(other) == weakness(best) and other.course != best.course
+  }) else return (route, none)
+
+  prove weakness(rival) == weakness(best) and rival.course != best.course
+  prove has_drifted(best.course)
+  prove rival.course.verdict() != best.course.verdict()
+  (route, search.chain_to(rival))
 }
 
 spec fn arrive_at(search: Search, visits: [Visit], target: Int) -> Bool {
@@ -114,9 +163,6 @@ fn has_drifted(course: Course) -> Bool { course.has_widened or course.has_narrow
 
 // Takes the shortest route that agrees with `route` and avoids those taken so far, until there's
 // none. That may find fewer than the best choice of routes would, but never more.
-//
-// It searches back from the candidate, so that `distances` from the source can rule out a sense
-// that's too far away to be on such a route.
 fn corroborate(
   route: Chain,
   network: Network,
@@ -127,42 +173,113 @@ fn corroborate(
     is_route(other, route.start(), route.end(), network.links, max_links)
   }
 
-  (source, course_back) = (route.start(), route.reversed().course())
-  var found = List<Chain>(), used_links = Set<Int>(), used_senses = Set<Int>()
+  claim supports(result, route)
+
+  var found = List<Chain>(), used = Evidence {}
 
   // Each route needs one of the source's links to itself.
-  while 1 + found.size < min(max_support, network.link_count(source)) {
+  while 1 + found.size < min(max_support, network.link_count(route.start())) {
     invariant every other in found {
-      is_route(other, source, route.end(), network.links, max_links)
+      is_route(other, route.start(), route.end(), network.links, max_links)
     }
 
-    for step in if found.is_empty() { route.steps[..] } else { found[found.size - 1].steps[..] } {
-      used_links.add(step.link.id)
-      used_senses.add(step.end())
+    invariant supports(found, route)
+    invariant found.is_empty() or used.covers(route)
+    invariant every i in 0..found.size - 1 { used.covers(found[i]) }
+
+    used.add(found.last() else route)
+    prove used.covers(route) and every earlier in found { used.covers(earlier) }
+    other = fresh_route(route, used, network, distances, max_links) else break
+    proof fresh_is_independent(used, route, other)
+    prove every earlier in found { are_independent(earlier, other) } by {
+      fresh_is_independent(used, earlier, other)
     }
 
-    search = network.search(route.end(), max_links, visit => {
-      sense = visit.step.end()
-      if used_links.has(visit.step.link.id) or used_senses.has(sense) { return :skip }
-      if sense == source {
-        return if visit.course == course_back { :visit_and_stop } else { :skip }
-      }
-
-      is_in_reach = distances.get(sense) is some(left) and visit.length + left <= max_links
-      if is_in_reach and visit.course.can_become(course_back) { :visit } else { :skip }
-    })
-
-    last = search.visits.last() else break
-    if last.step.end() != source { break }
-    found.push(search.chain_to(last).reversed())
+    found.push(other)
   }
 
   found
 }
 
+// It searches back from the candidate, so that `distances` from the source can rule out a sense
+// that's too far away to be on such a route.
+fn fresh_route(
+  route: Chain,
+  used: Evidence,
+  network: Network,
+  distances: Map<Int, Int>,
+  max_links: Int,
+) -> Chain? {
+  claim if result is some(other) {
+    is_route(other, route.start(), route.end(), network.links, max_links)
+  }
+
+  claim if result is some(other) { other.course() == route.course() }
+  claim if result is some(other) { used.is_avoided_by(other) }
+
+  (source, course_back) = (route.start(), route.reversed().course())
+  search = network.search(route.end(), max_links, visit => {
+    sense = visit.step.end()
+    if used.links.has(visit.step.link.id) or used.senses.has(sense) { return :skip }
+    if sense == source {
+      return if visit.course == course_back { :visit_and_stop } else { :skip }
+    }
+
+    is_in_reach = distances.get(sense) is some(left) and visit.length + left <= max_links
+    if is_in_reach and visit.course.can_become(course_back) { :visit } else { :skip }
+  })
+
+  last = try search.visits.last()
+  if last.step.end() != source { return none }
+  back = search.chain_to(last)
+  prove every visit in search.visits {
+    not used.links.has(visit.step.link.id) and not used.senses.has(visit.step.end())
+  }
+
+  prove every step in back.steps {
+    not used.links.has(step.link.id) and not used.senses.has(step.end())
+  }
+
+  prove back.course() == course_back
+  back.reversed()
+}
+
+// The links that some routes follow, and the senses that they come to.
+type Evidence { links: Set<Int> = Set(), senses: Set<Int> = Set() }
+
+spec fn Evidence.covers(self, route: Chain) -> Bool {
+  every step in route.steps { @links.has(step.link.id) and @senses.has(step.end()) }
+}
+
+spec fn Evidence.is_avoided_by(self, route: Chain) -> Bool {
+  every step in route.steps {
+    not @links.has(step.link.id) and not @senses.has(step.start())
+  }
+}
+
+proof fn fresh_is_independent(used: Evidence, earlier: Chain, fresh: Chain) {
+  require used.covers(earlier) and used.is_avoided_by(fresh)
+  claim are_independent(earlier, fresh)
+
+  prove every i in 1..earlier.steps.size { used.senses.has(earlier.steps[i - 1].end()) }
+}
+
+fn Evidence.add(edit self, route: Chain) {
+  claim @covers(route)
+  claim every other: Chain {
+    if (old self).covers(other) { @covers(other) }
+  }
+
+  for step in route.steps {
+    @links.add(step.link.id)
+    @senses.add(step.end())
+  }
+}
+
 // Ties go to the approved route, then to the one that drifts less, and then to the older sense.
 fn ranked(found: [Candidate]) -> List<Candidate> {
   claim is_permutation(result, found)
+  claim if are_different_words(found) { are_different_words(result) }
   claim every i in 1..result.size {
     result[i - 1].length() < result[i].length()
       or (result[i - 1].length() == result[i].length()

@@ -85,6 +85,10 @@ pub fn Chain.count(self, effect: Effect) -> Int { @steps.count(step => step.effe
 pub fn Chain.reversed(self) -> Chain {
   claim result.steps.size == @steps.size
   claim every i, step in result.steps { step == @steps[@steps.size - 1 - i].reversed() }
+  claim result.course().has_widened == @course().has_narrowed
+  claim result.course().has_narrowed == @course().has_widened
+  claim result.course().is_unapproved == @course().is_unapproved
+  claim if never_returns(@steps) { never_returns(result.steps) }
 
   Chain(@steps.reversed().map(step => step.reversed()))
 }

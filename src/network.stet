@@ -64,6 +64,11 @@ pub type Search { pub readonly visits: List<Visit> }
   claim every visit in @visits {
     visit.steps == steps_to(@visits, visit.previous) + [visit.step]
   }
+  claim every visit in @visits {
+    every step in visit.steps {
+      any earlier in @visits { earlier.step == step }
+    }
+  }
 
 spec fn steps_to(visits: [Visit], last: Int?) -> [Step] {
   if last is some(at) and 0 <= at < visits.size { visits[at].steps } else { [] }
@@ -75,17 +80,20 @@ pub type Choice = visit | skip | visit_and_stop
 // a longer one doesn't. No chain comes to the same sense twice.
 pub fn Network.search(self, start: Int, max_links: Int, choose: fn(Visit) -> Choice) -> Search {
   claim every visit in result.visits { @has_chain(start, max_links, visit.steps) }
+  claim every visit in result.visits { choose(visit) != :skip }
 
   var search = Search { visits: [] }, seen = Set<(Int, Course)>()
   var sense = start, course = Course {}, length = 0, previous: Int? = none
   while length < max_links {
     invariant search.is_at(previous, start, sense, course, length)
     invariant every visit in search.visits { @has_chain(start, max_links, visit.steps) }
+    invariant every visit in search.visits { choose(visit) != :skip }
 
     if @steps_from.get(sense) is some(steps) {
       for step in steps {
         invariant search.is_at(previous, start, sense, course, length)
         invariant every visit in search.visits { @has_chain(start, max_links, visit.steps) }
+        invariant every visit in search.visits { choose(visit) != :skip }
 
         next_course = course.after(step)
         if seen.has((step.end(), next_course)) or search.has_left(previous, step.end()) { continue }
