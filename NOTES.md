@@ -4,6 +4,7 @@
 
 - **Should a short, drifted candidate rank above a longer, exact one?** The spec ranks "by length and independent support", so it does. The verdict only breaks ties.
 - **What makes support independent?** Here, routes are independent if they share no link and no sense between their ends. They may still share a language or a contributor.
+- **Is it acceptable to miss some support where the links contradict each other?** If a word is shown as broader or narrower, and a route of equals also leads to it, a longer agreeing route that crosses that one may go uncounted. Finding every such route would make the search far slower on just those tangles, so the count stays low there.
 - **May a link that awaits review be followed?** Only if the caller asks for that, and the result is never exact.
 - **What if approved links contradict each other?** The shorter route is believed. Between equally short ones, the one that drifts is shown, with the other beside it. Approving a contradictory link isn't refused.
 
@@ -20,7 +21,7 @@
 
 - A candidate's route is its shortest, except that any approved route comes before one with a pending link, and then any certain route before an uncertain one.
 - A route may pass through any language, including the source's and the target's, but never through one sense twice. `to` may be the source's own language, which finds the everyday word for a clinical one.
-- Support is counted up to 10, by taking the shortest remaining route each time. So it can be lower than the best choice of routes would give, but never higher. A route with a pending link doesn't support an approved one.
+- Support is counted up to 10, by taking the shortest remaining route each time. So it can be lower than the best choice of routes would give, or where links contradict each other (see above), but never higher. A route with a pending link doesn't support an approved one.
 - Candidates with the same length and support are ordered approved first, then by less drift, and then oldest first.
 - `GET /translations` gives five senses to a page, and the first 20 candidates of each.
 - Two senses have at most one pending or approved link between them. To correct it, reject or withdraw it, and propose another.

@@ -213,8 +213,23 @@ fn compare_with_model(given: [Link], max_links: Int) {
     counted = [copy one.route] + one.corroboration
     expect counted.all(each_route => is_among(each_route, agreeing))
     expect counted.all(a => counted.count(b => overlap(a.senses(), b.senses())) == 1)
-    expect agreeing.all(path => counted.any(a => overlap(a.senses(), path.senses)))
+
+    // A route that drifts may be missed if a shorter one of equals contradicts it (NOTES.md).
+    unused = arriving.filter(path => not counted.any(a => overlap(a.senses(), path.senses)))
+    for missed in unused.filter(path => agreeing.has(path)) {
+      expect missed.ups + missed.downs > 0
+      expect unused.any(
+        path => path.ups + path.downs == 0 and path.senses.size < missed.senses.size
+      )
+    }
   }
+}
+
+// 0=1=3=2<4=5 agrees with 0<5, but the search back from 5 first comes to 2 by way of 1.
+test "support that's tangled with a contradicting route of equals may go uncounted" {
+  given = parse_links("0<5 5=1 1>2 2=3 3=1 1=0 5=4 4>2")
+  compare_with_model(given, 5)
+  expect candidates(given, 0, Set.of([5]), 5, true)[0].support() == 1
 }
 
 test "the search agrees with the model" (drawn: List<Drawn>, max_links: MaxLinks) {
