@@ -85,7 +85,7 @@ fn translate(
 
   ids = shown.flat_map(candidate => suggestion.senses_named(candidate))
   named = db.all<Sense>("select * from {access.senses(reader)} where id = any({ids})")
-  known = Map.of(named, sense => (sense.id.value, copy sense))
+  known = suggestion.Known(named)
   Translations {
     source,
     searched_links: nearby.depth,
