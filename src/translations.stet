@@ -7,7 +7,8 @@ import server/owned
 import server/verbs { Verbs }
 import ./access { Reader }
 import ./bridge
-import ./neighborhood
+import ./neighborhood { Neighborhood }
+import ./network
 import ./senses { Language, Sense, Term }
 import ./suggestion { Suggestion }
 
@@ -68,6 +69,16 @@ fn translate(
   options: Options,
   window: Window,
 ) -> Translations {
+  claim if succeeds {
+    result.source == source and result.searched_links <= options.max_links
+  }
+
+  claim if succeeds {
+    any neighborhood.load(_, _, _) returned nearby {
+      result.rests_on(nearby, options.include_pending)
+    }
+  }
+
   wanted = neighborhood.Wanted {
     source: source.id.value,
     language: options.to.lower_ascii(),
@@ -86,10 +97,24 @@ fn translate(
   ids = shown.flat_map(candidate => suggestion.senses_named(candidate))
   named = db.all<Sense>("select * from {access.senses(reader)} where id = any({ids})")
   known = suggestion.Known(named)
-  Translations {
-    source,
-    searched_links: nearby.depth,
-    total,
-    candidates: shown.map(candidate => suggestion.of(candidate, known)),
+  candidates = shown.map(candidate => suggestion.of(candidate, known))
+
+  spec followed = network.followed(nearby.links, wanted.include_pending)
+  prove every candidate in shown { candidate.is_reached(wanted.source, followed, nearby.depth) }
+  prove every i, one in candidates { one.follows(wanted.source, followed) } by {
+    suggestion.follows_as_shown(one, shown[i], wanted.source, followed, nearby.depth)
+  }
+
+  Translations { source, searched_links: nearby.depth, total, candidates }
+}
+
+// Every suggestion is one of the wanted senses, and all its routes follow links that were loaded
+// and may be followed.
+spec fn Translations.rests_on(self, nearby: Neighborhood, include_pending: Bool) -> Bool {
+  every one in @candidates {
+    nearby.targets.has(one.sense.id.value)
+      and one.follows(@source.id.value, network.followed(nearby.links, include_pending))
+      and one.is_judged_fairly()
+      and one.is_supported_fairly()
   }
 }
