@@ -1,5 +1,6 @@
 import random
 import ./links { Relation, Status }
+import ./model { Answer, Question, Trail }
 
 // Reads links such as "0=1 1<2 3>2?", where "1<2" says that 2 is broader than 1, and "?" that the
 // link is pending, "x" that it was rejected, and "w" that it was withdrawn.
@@ -113,8 +114,7 @@ test "candidates rank by length, then by support, and then by drift" {
   expect found.map(one => one.route.end()) == [8, 7, 6, 5]
 }
 
-// ## A plain model
-// It lists every path, and shares no code with the search.
+// ## Against the plain model
 
 type Node = Int where 0 <= it <= 5
 data Drawn { a: Node, b: Node, relation: Relation, is_pending: Bool }
@@ -139,90 +139,25 @@ fn links_of(drawn: [Drawn]) -> List<Link> {
   made
 }
 
-data ModelPath { senses: List<Int>, ups: Int = 0, downs: Int = 0, pending: Int = 0 }
-
-fn ModelPath.end(self) -> Int { @senses[@senses.size - 1] }
-
-fn ModelPath.verdict(self) -> Text {
-  if @ups > 0 and @downs > 0 { return "uncertain" }
-  if @ups > 0 { return "broader" }
-  if @downs > 0 { return "narrower" }
-  if @pending > 0 { "unconfirmed" } else { "exact" }
+fn Chain.trail(self) -> Trail {
+  links = @steps.map(step => step.link.id)
+  Trail { senses: @senses(), links, verdict: @verdict().name, drift: @drift() }
 }
-
-fn ModelPath.cost(self) -> Int {
-  1000 * min(@pending, 1) + 100 * min(@ups * @downs, 1) + @senses.size
-}
-
-fn all_paths(given: [Link], max_links: Int) -> List<ModelPath> {
-  var paths: List<ModelPath> = [ModelPath { senses: [0] }], at = 0
-  while at < paths.size {
-    path = copy paths[at]
-    at += 1
-    for link in given {
-      for (from, to, up) in [
-        (link.from_id, link.to_id, Relation.broader),
-        (link.to_id, link.from_id, Relation.narrower),
-      ] {
-        if from != path.end() or path.senses.has(to) or path.senses.size > max_links { continue }
-        paths.push(ModelPath {
-          senses: path.senses + [to],
-          ups: path.ups + if link.relation == up { 1 } else { 0 },
-          downs: path.downs + if link.relation != up and link.relation != :equal { 1 } else { 0 },
-          pending: path.pending + if link.status == :pending { 1 } else { 0 },
-        })
-      }
-    }
-  }
-
-  paths
-}
-
-fn is_among(found: Chain, paths: [ModelPath]) -> Bool {
-  paths.any(path => {
-    path.senses == found.senses()
-      and path.verdict() == found.verdict().name
-      and path.ups + path.downs == found.drift()
-  })
-}
-
-// The paths have the same ends.
-fn overlap(a: [Int], b: [Int]) -> Bool { a == b or a[1..a.size - 1].any(sense => b.has(sense)) }
 
 fn compare_with_model(given: [Link], max_links: Int) {
-  paths = all_paths(given, max_links)
-  found = candidates(given, 0, Set.of([0, 3, 4, 5]), max_links, true)
-  expect found.map(one => one.route.end()).sorted()
-    == [3, 4, 5].filter(target => paths.any(path => path.end() == target))
+  targets: List<Int> = [0, 3, 4, 5]
+  answers = candidates(given, 0, Set.of(targets), max_links, true).map(one => Answer {
+    route: one.route.trail(),
+    supporting: one.corroboration.map(other => other.trail()),
+    conflict: one.conflict.map(other => other.trail()),
+  })
 
-  for one in found {
-    arriving = paths.filter(path => path.end() == one.route.end())
-    best = arriving.filter(path => arriving.all(other => path.cost() <= other.cost()))
-    is_disputed = best.any(path => path.verdict() != best[0].verdict())
-    expect is_among(one.route, best) and (one.conflict is not none) == is_disputed
-    if one.conflict is some(other) {
-      expect is_among(other, best) and other.verdict() != one.route.verdict()
-      expect one.route.drift() > 0
-    }
-
-    // The routes agree, don't overlap, and leave room for no other.
-    agreeing = arriving.filter(path => {
-      path.verdict() == one.route.verdict().name and min(path.pending, 1) == min(best[0].pending, 1)
-    })
-
-    counted = [copy one.route] + one.corroboration
-    expect counted.all(each_route => is_among(each_route, agreeing))
-    expect counted.all(a => counted.count(b => overlap(a.senses(), b.senses())) == 1)
-
-    // A route that drifts may be missed if a shorter one of equals contradicts it (NOTES.md).
-    unused = arriving.filter(path => not counted.any(a => overlap(a.senses(), path.senses)))
-    for missed in unused.filter(path => agreeing.has(path)) {
-      expect missed.ups + missed.downs > 0
-      expect unused.any(
-        path => path.ups + path.downs == 0 and path.senses.size < missed.senses.size
-      )
-    }
-  }
+  model.expect_right(answers, given, Question {
+    source: 0,
+    targets,
+    max_links,
+    include_pending: true,
+  })
 }
 
 // 0=1=3=2<4=5 agrees with 0<5, but the search back from 5 first comes to 2 by way of 1.
