@@ -14,14 +14,37 @@ pub data Neighborhood { links: List<Link>, targets: Set<Int>, depth: Int }
 // The most links that one search holds in memory.
 const capacity = 20_000
 
-// Goes outward a link at a time. A layer that doesn't fit is left out whole, and `depth` says so,
-// since half of one could show an exact route and miss the one that contradicts it.
 pub fn load(edit tx: Tx, reader: Reader, wanted: Wanted) -> Neighborhood {
-  var found = Map<Int, Link>(), reached = Set.of([wanted.source]), depth = 0
-  var frontier: List<Int> = [wanted.source]
-  while depth < wanted.max_links {
-    layer = links_touching(edit tx, reader, frontier, wanted.include_pending)
-    if found.size + layer.count(link => not found.has(link.id)) > capacity { break }
+  reach = go_outward(wanted.source, wanted.max_links, capacity, frontier => {
+    links_touching(edit tx, reader, frontier, wanted.include_pending)
+  })
+
+  if reach.depth == 0 {
+    fail error.new(422, "that sense has too many links to search", code: "too_many_links")
+  }
+
+  targets = tx.all<Int>("""
+    select id from {access.senses(reader)}
+    where id = any({reach.senses}) and language = {wanted.language}
+    """)
+  Neighborhood { links: take reach.links, targets: Set.of(targets), depth: reach.depth }
+}
+
+data Reach { links: List<Link>, senses: List<Int>, depth: Int }
+
+// Goes a link at a time. A layer that doesn't fit in `room` is left out whole, and `depth` says so,
+// since half of one could show an exact route and miss the one that contradicts it.
+fn go_outward<E>(
+  source: Int,
+  max_links: Int,
+  room: Int,
+  touching: fn([Int]) -> List<Link> fails E,
+) -> Reach {
+  var found = Map<Int, Link>(), reached = Set.of([source]), depth = 0
+  var frontier: List<Int> = [source]
+  while depth < max_links {
+    layer = touching(frontier)
+    if found.size + layer.count(link => not found.has(link.id)) > room { break }
 
     frontier.clear()
     for link in layer.sorted_by(link => link.id) {
@@ -31,21 +54,14 @@ pub fn load(edit tx: Tx, reader: Reader, wanted: Wanted) -> Neighborhood {
       }
     }
 
-    depth = if frontier.is_empty() { wanted.max_links } else { depth + 1 }
+    depth = if frontier.is_empty() { max_links } else { depth + 1 }
   }
 
-  if depth == 0 {
-    fail error.new(422, "that sense has too many links to search", code: "too_many_links")
-  }
-
-  targets = tx.all<Int>("""
-    select id from {access.senses(reader)}
-    where id = any({reached.keys()}) and language = {wanted.language}
-    """)
-  Neighborhood { links: found.values(), targets: Set.of(targets), depth }
+  Reach { links: found.values(), senses: reached.keys(), depth }
 }
 
-// If there are more than `capacity`, it returns just enough to show that.
+// If there are more than `capacity`, it returns just enough to show that. The search leaves out the
+// other statuses by itself, but they'd take up room.
 fn links_touching(edit tx: Tx, reader: Reader, senses: [Int], include_pending: Bool) -> List<Link> {
   tx.all<Link>("""
     select * from {access.links(reader)}

@@ -41,14 +41,15 @@ def sense(language, term="term", definition="definition"):
     return len(senses)
 
 
-def link(from_id, to_id, relation="equal"):
-    links.append(f"{from_id}\t{to_id}\t{relation}\tapproved\t1\t2\n")
+def link(from_id, to_id, relation="equal", status="approved"):
+    approved_by = 2 if status == "approved" else "\\N"
+    links.append(f"{from_id}\t{to_id}\t{relation}\t{status}\t1\t{approved_by}\n")
 
 
 def save():
     script = (
         "insert into account (name, role) values ('rex', 'reviewer');\n"
-        # The triggers would check each row, which is slow and isn't what this tests.
+        # The triggers would have each link go through review, which isn't what this tests.
         "alter table link disable trigger user;\n"
         "copy sense (language, term, term_key, definition, register, author_id) from stdin;\n"
         + "".join(senses)
@@ -151,6 +152,11 @@ def check():
     common, full, overfull = ordinary(10_000), star(CAPACITY), star(CAPACITY + 1)
     beside_overfull = sense("de")
     link(beside_overfull, overfull)
+    # These take up no room, unless pending links are asked for.
+    link(full, sense("fr"), status="pending")
+    almost_full = star(CAPACITY - 1)
+    for status in ["pending", "rejected", "withdrawn"]:
+        link(almost_full, sense("fr"), status=status)
     crowded, tied, wordy = clique(200), funnel(3, 101, 4900), largest_reply()
     twinned, lost = twin_hubs(9999), maze(140, 5000)
     # A second link from the source means that each candidate's search does have to be made.
@@ -167,6 +173,9 @@ def check():
     reply = translate("as many links as fit", full, "to=fr&max_links=8")
     assert (reply["total"], reply["searched_links"]) == (CAPACITY, 8)
     assert call(f"/senses/{overfull}/translations?to=fr")[0] == 422
+    assert call(f"/senses/{full}/translations?to=fr&include_pending=true")[0] == 422
+    reply = translate("as many live links as fit", almost_full, "to=fr&include_pending=true")
+    assert (reply["total"], reply["searched_links"]) == (CAPACITY, 4)
     reply = translate("cut short", beside_overfull, "to=en")
     assert (reply["total"], reply["searched_links"]) == (1, 1)
 
