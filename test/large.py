@@ -14,11 +14,11 @@ CAPACITY = 20_000
 senses, links = [], []
 
 
-def call(path, body=None):
+def call(path, body=None, token=TOKEN):
     request = urllib.request.Request(
         os.environ["URL"] + path,
         data=None if body is None else json.dumps(body).encode(),
-        headers={"authorization": f"Bearer {TOKEN}", "content-type": "application/json"},
+        headers={"authorization": f"Bearer {token}", "content-type": "application/json"},
     )
     try:
         with urllib.request.urlopen(request, timeout=60) as reply:
@@ -148,6 +148,22 @@ def translate(name, source, query):
     return json.loads(body)
 
 
+def review(count):
+    """The database's rules are checked as one reviewer, who approved all the rest, approves more."""
+    token = json.loads(call("/accounts/2/token", {})[1])["token"]
+    ids = []
+    for n in range(count):
+        status, body = call("/links", {"from_id": 10 * n + 3, "to_id": 10 * n + 4, "relation": "equal"})
+        assert status == 201, body
+        ids.append(json.loads(body)["id"])
+
+    began = time.monotonic()
+    with ThreadPoolExecutor(16) as pool:
+        statuses = list(pool.map(lambda id: call(f"/links/{id}/approve", {}, token)[0], ids))
+    assert statuses == [200] * count, statuses
+    print(f"{count} approvals, 16 at a time: {time.monotonic() - began:.3f} s")
+
+
 def check():
     common, full, overfull = ordinary(10_000), star(CAPACITY), star(CAPACITY + 1)
     beside_overfull = sense("de")
@@ -200,7 +216,8 @@ def check():
     paths = [f"/translations?from=so&term=term+{n}&to=ti" for n in range(0, 10_000, 25)]
     with ThreadPoolExecutor(16) as pool:
         assert all(status == 200 for status, _ in pool.map(call, paths))
-    print(f"{len(paths)} lookups, 16 at a time: {time.monotonic() - began:.3f} s")
+    print(f"{len(paths)} lookups, 16 at a time: {time.monotonic() - began:.3f} s", flush=True)
+    review(200)
 
 
 server = subprocess.Popen([os.environ["PROGRAM"]], env={**os.environ, "ADMIN_TOKEN": TOKEN})
