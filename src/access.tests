@@ -23,12 +23,18 @@ fn set_up_team(name: Str) -> Customer {
   _ = reader.get("/senses/{ids[0]}/translations?to=de")
   _ = reader.get("/translations?from=en&term={name}&to=de")
 
+  hashes: Sql = """
+    select unnest(array[encode(token_hash, 'hex'), encode(token_hash, 'base64')]) from account
+    where token_hash is not null
+    """
+
   Customer {
     people: [reviewer, contributor, reader],
     staff: [admin()],
     staff_only: ["/accounts/*"],
     refused: [(reader, "POST PUT PATCH DELETE /*")],
     never_changes: [([contributor], "select * from link where status in ('approved', 'rejected')")],
+    never_sees: [([reviewer, contributor, reader, admin()], hashes)],
   }
 }
 

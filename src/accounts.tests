@@ -1,6 +1,7 @@
 import keys
 import server/scenarios { anonymous }
-import ./scene { add_person, admin, with_server }
+import server/two_worlds
+import ./scene { add_person, admin, enter_sense, propose, with_server }
 
 with scenarios
 with Keys, keys.KeyChecks = scene.fake_keys()
@@ -29,5 +30,19 @@ test "a token stops working once it's replaced or revoked" {
     expect admin().delete("/accounts/3/token").status() == 204
     expect ann.get("/accounts").status() == 401 and bo.get("/accounts").status() == 401
     expect admin().post("/accounts/9/token", "").status() == 404
+  })
+}
+
+test "nothing that others are sent depends on an account's name or role" {
+  set_time_limit(5m)
+  two_worlds.run(with_server, worlds => {
+    (ann, rex) = (add_person("ann", "contributor"), add_person("rex", "reviewer"))
+    _ = propose(ann, enter_sense(ann, "en", "fever"), "equal", enter_sense(ann, "de", "Fieber"))
+    _ = worlds.secretly_either(
+      owner: admin(),
+      outsiders: [rex, anonymous()],
+      () => admin().post("/accounts", `{"name":"Ida","role":"reader"}`),
+      () => admin().post("/accounts", `{"name":"Bo","role":"reviewer"}`),
+    )
   })
 }

@@ -24,6 +24,13 @@ data Actor { id: Int, is_reviewer: Bool }
 type Refusal = not_reviewer | own_link | not_author | already_decided
 
 fn act(caller: Contributor, edit tx: Tx, id: Int, action: Action) -> Link {
+  // An approval is signed by the caller, who is a reviewer and not the link's author.
+  claim if succeeds and result.status == :approved {
+    caller.caller.role >= Int(access.Role.reviewer)
+      and result.approved_by == caller.caller.id.to_int()
+      and result.approved_by != result.author_id
+  }
+
   actor = Actor { id: access.account_id(caller.caller), is_reviewer: access.is_reviewer(caller) }
   rows = access.links_to_write(caller)
   link = error.found(tx.find<Link>(rows, id))
