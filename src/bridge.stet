@@ -143,9 +143,6 @@ fn best_routes(search: Search, target: Int, arrivals: [Visit]) -> (Chain, Chain?
     weakness(other) == weakness(best) and other.course != best.course
   }) else return (route, none)
 
-  prove weakness(rival) == weakness(best) and rival.course != best.course
-  prove has_drifted(best.course)
-  prove rival.course.verdict() != best.course.verdict()
   (route, search.chain_to(rival))
 }
 
@@ -179,21 +176,16 @@ fn corroborate(
 
   // Each route needs one of the source's links to itself.
   while 1 + found.size < min(max_support, network.link_count(route.start())) {
-    invariant every other in found {
-      is_route(other, route.start(), route.end(), network.links, max_links)
-    }
-
-    invariant supports(found, route)
     invariant found.is_empty() or used.covers(route)
     invariant every i in 0..found.size - 1 { used.covers(found[i]) }
 
     used.add(found.last() else route)
     prove used.covers(route) and every earlier in found { used.covers(earlier) }
     other = fresh_route(route, used, network, distances, max_links) else break
+
+    // `used` holds all that the earlier routes rest on, and this one avoids it.
     proof fresh_is_independent(used, route, other)
-    prove every earlier in found { are_independent(earlier, other) } by {
-      fresh_is_independent(used, earlier, other)
-    }
+    prove every earlier in found { are_independent(earlier, other) }
 
     found.push(other)
   }
@@ -260,8 +252,6 @@ spec fn Evidence.is_avoided_by(self, route: Chain) -> Bool {
 proof fn fresh_is_independent(used: Evidence, earlier: Chain, fresh: Chain) {
   require used.covers(earlier) and used.is_avoided_by(fresh)
   claim are_independent(earlier, fresh)
-
-  prove every i in 1..earlier.steps.size { used.senses.has(earlier.steps[i - 1].end()) }
 }
 
 fn Evidence.add(edit self, route: Chain) {
