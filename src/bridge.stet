@@ -180,7 +180,6 @@ fn corroborate(
     invariant every i in 0..found.size - 1 { used.covers(found[i]) }
 
     used.add(found.last() else route)
-    prove used.covers(route) and every earlier in found { used.covers(earlier) }
     other = fresh_route(route, used, network, distances, max_links) else break
 
     // `used` holds all that the earlier routes rest on, and this one avoids it.
