@@ -33,6 +33,17 @@ test "a token stops working once it's replaced or revoked" {
   })
 }
 
+test "the first admin's token is a setting, so it can't be replaced or revoked by a call" {
+  with_server(() => {
+    bo = add_person("bo", "admin")
+    for reply in [bo.delete("/accounts/1/token"), bo.post("/accounts/1/token", "")] {
+      expect reply.status() == 409 and reply.text_at("code") == "token_is_a_setting"
+    }
+
+    expect admin().get("/accounts").status() == 200
+  })
+}
+
 test "nothing that others are sent depends on an account's name or role" {
   set_time_limit(5m)
   two_worlds.run(with_server, worlds => {
