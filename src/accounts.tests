@@ -1,5 +1,5 @@
 import keys
-import server/scenarios { anonymous }
+import server/scenarios { TestClient, anonymous }
 import server/two_worlds
 import ./scene { add_person, admin, enter_sense, propose, with_server }
 
@@ -30,6 +30,37 @@ test "a token stops working once it's replaced or revoked" {
     expect admin().delete("/accounts/3/token").status() == 204
     expect ann.get("/accounts").status() == 401 and bo.get("/accounts").status() == 401
     expect admin().post("/accounts/9/token", "").status() == 404
+  })
+}
+
+type AccountId = Int where 1 <= it <= 3
+data TokenCall { account: AccountId, is_revoked: Bool }
+
+test "each account has one working token at most, which is the one that its admin was told of" (
+  calls: [TokenCall; 6],
+) {
+  set_time_limit(5m)
+  with_server(() => {
+    var holders: List<TestClient> = [
+      admin(),
+      add_person("ann", "reader"),
+      add_person("rex", "admin"),
+    ]
+    var current = Map.of_pairs([(1, 0), (2, 1), (3, 2)])  // An account's place in `holders`
+    bo = add_person("bo", "admin")
+    for call in calls {
+      path = "/accounts/{call.account}/token"
+      reply = if call.is_revoked { bo.delete(path) } else { bo.post(path, "") }
+      if reply.status() == 204 { _ = current.swap_remove(call.account) }
+      if reply.status() == 201 {
+        current[call.account] = holders.size
+        holders.push(scene.with_token("holder {holders.size}", reply.text_at("token")))
+      }
+
+      for i, holder in holders {
+        expect holder.get("/senses").status() == if current.values().has(i) { 200 } else { 401 }
+      }
+    }
   })
 }
 
