@@ -1,4 +1,5 @@
 // The admin adds accounts, and hands out their tokens.
+import error
 import json { Json }
 import sql { Row }
 import server/auth
@@ -38,11 +39,23 @@ fn add_account(admin: Admin, edit tx: Tx, new: NewAccount) -> Created<Account> {
 
 // The account's last token stops working.
 fn replace_token(admin: Admin, edit tx: Tx, id: Int) -> http.Response {
+  refuse_first_admin(id)
   token = auth.new_token()
   tx.must_change("update {access.accounts(admin)} set token_hash = {token.hash} where id = {id}")
   http.json_with_token(201, "token", token)
 }
 
 fn revoke_token(admin: Admin, edit tx: Tx, id: Int) {
+  refuse_first_admin(id)
   tx.must_change("update {access.accounts(admin)} set token_hash = null where id = {id}")
+}
+
+// Its token isn't stored, so it would go on working.
+fn refuse_first_admin(id: Int) {
+  if id == access.admin_id {
+    fail error.conflict(
+      "that account's token is ADMIN_TOKEN, so change that setting and restart",
+      code: "token_is_a_setting",
+    )
+  }
 }

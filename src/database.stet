@@ -158,5 +158,14 @@ pub Migrations is db.Schema {
     db_rules.on_update("link_keeps_its_id", "link", "new.id = old.id"),
     db_rules.on_delete("sense_is_never_deleted", "sense", "false"),
     db_rules.on_delete("link_is_never_deleted", "link", "false"),
+    // The first admin's token is a setting. A stored one would outlast a change of that.
+    db.step(
+      "first_admin_has_no_stored_token",
+      """
+        update account set token_hash = null where id = 1;
+        alter table account
+          add constraint first_admin_has_no_stored_token check (id <> 1 or token_hash is null)
+        """,
+    ),
   ]
 }

@@ -170,3 +170,14 @@ test "an upgrade stops at a reader's approval, until that link is rejected" {
     expect admin().get("/senses/1/translations?to=de").int_at("total") == 0
   })
 }
+
+test "an upgrade ends a stored token of the first admin's, and no other" {
+  test_db.run(server.main, Migrations.steps[..21], autostart: false, () => {
+    expect outcome("insert into account (name, role) values ('bo', 'admin')") == "done"
+    expect outcome("update account set token_hash = convert_to(name, 'UTF8')") == "done"
+    start_server()
+    expect test_db.rows("select name from account where token_hash is not null") == [[some("bo")]]
+    expect outcome("update account set token_hash = 'x' where id = 1")
+      .contains("first_admin_has_no_stored_token")
+  })
+}
