@@ -45,6 +45,15 @@ test "a term is found however its accents were typed, but not without them" {
   })
 }
 
+test "a term that was pasted with a direction mark is found by typing it" {
+  with_server(() => {
+    ann = add_person("ann", "contributor")
+    _ = enter_sense(ann, "ar", "حمى\u{200f}")
+    typed = "حمى".percent_encode()
+    expect ann.get("/translations?from=ar&to=en&term={typed}").int_at("items.size") == 1
+  })
+}
+
 test "a malformed sense is refused" {
   with_server(() => {
     ann = add_person("ann", "contributor")
