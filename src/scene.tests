@@ -1,6 +1,7 @@
 // Helpers for the tests that run the real server beside an empty database.
 import json
 import keys { FakeKeys }
+import unicode
 import server/db { Schema }
 import server/scenarios { Reply, TestClient, as_user }
 import server/test_db
@@ -49,4 +50,15 @@ pub fn enter_sense(
 pub fn propose(author: TestClient, from_id: Int, relation: Str, to_id: Int) -> Reply {
   body = json.object().put("from_id", from_id).put("to_id", to_id).put("relation", relation)
   author.post("/links", body.finish())
+}
+
+// Every character that has this Unicode property.
+pub fn chars_that_are(property: Str) -> List<Char> {
+  ranges = unicode.property_ranges(property) else panic("Unicode has that property")
+  var found = List<Char>()
+  for range in ranges.chunks(2) {
+    for code in range[0]..=range[1] { found.push(Char(u32(code))) }
+  }
+
+  found
 }

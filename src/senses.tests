@@ -1,8 +1,10 @@
 import keys
+import random
 import tasks
+import unicode
 import server/scenarios { anonymous }
 import server/test_db
-import ./scene { add_person, enter_sense, propose, sense_body, with_server }
+import ./scene { add_person, admin, enter_sense, propose, sense_body, with_server }
 
 with scenarios
 with Keys, keys.KeyChecks = scene.fake_keys()
@@ -51,6 +53,41 @@ test "a term that was pasted with a direction mark is found by typing it" {
     _ = enter_sense(ann, "ar", "حمى\u{200f}")
     typed = "حمى".percent_encode()
     expect ann.get("/translations?from=ar&to=en&term={typed}").int_at("items.size") == 1
+  })
+}
+
+const unseen: List<Char> = scene.chars_that_are("Default_Ignorable_Code_Point")
+const spaces: List<Char> = scene.chars_that_are("Zs")
+
+// The same words to a reader, as they might be pasted from another document.
+fn disguised(edit rng: random.Rng, term: Str) -> Text {
+  var pasted = ""
+  for c in unicode.nfd(" {term} ").chars {
+    // The first 100 are those in common use, and most of the rest are unassigned.
+    if rng.below(3) == 0 {
+      pasted.push_char(unseen[rng.below([100, unseen.size][rng.below(2)])])
+    }
+
+    if c != ' ' { pasted.push_char(c) }
+    if c == ' ' {
+      for _ in 0..1 + rng.below(2) { pasted.push_char(spaces[rng.below(spaces.size)]) }
+    }
+  }
+
+  pasted
+}
+
+test "a term is found by whatever reads the same, and by nothing else" (seed: u32) {
+  with_server(() => {
+    var rng = random.new(seed)
+    terms = ["حمى", "לחץ דם", "sốt", "sot", "heart burn", "heartburn", "発熱"]
+    ids = terms.map(term => enter_sense(admin(), "mul", disguised(edit rng, term)))
+    for i, term in terms {
+      for typed in [copy term, disguised(edit rng, term)] {
+        found = admin().get("/senses?term={typed.percent_encode()}")
+        expect found.int_at("items.size") == 1 and found.int_at("items.0.id") == ids[i]
+      }
+    }
   })
 }
 
