@@ -26,7 +26,7 @@
 - `GET /translations` gives five senses to a page, and the first 20 candidates of each.
 - Two senses have at most one pending or approved link between them. To correct it, reject or withdraw it, and propose another.
 - Senses and links are never edited or deleted. A retired sense can still be read by its id, but isn't listed and can't be linked.
-- Looking up a term ignores case and outer spaces, but not accents. Turkish İ and ı aren't matched with i and I.
+- Looking up a term ignores case, outer spaces, the kind and number of spaces between words, and invisible characters such as direction marks. It doesn't ignore accents. A term is shown as it was entered.
 - A language is a tag such as `en` or `pt-BR`, in any case. `pt` and `pt-BR` are different languages.
 - A term is one line of up to 200 characters, a definition of up to 1,000, and an account's name of up to 100.
 - Only the admin makes accounts, so contributors are trusted and have no quota. An account's role can't be changed, and its approvals stand after its token is revoked.

@@ -25,7 +25,7 @@ pub Migrations is db.Schema {
         insert into account (name, role) values ('admin', 'admin')
         """,
     ),
-    // `term_key` is the term without its case, and is only for looking senses up.
+    // `term_key` is the term's `text.lookup_key`, and is only for looking senses up.
     db.step(
       "create_sense",
       """
@@ -166,6 +166,30 @@ pub Migrations is db.Schema {
         alter table account
           add constraint first_admin_has_no_stored_token check (id <> 1 or token_hash is null)
         """,
+    ),
+    // Earlier keys kept invisible marks, and each kind of space. The rule is lifted to redo them.
+    db_rules.drop("sense_keeps_its_identity"),
+    db.step(
+      "key_terms_as_they_are_read",
+      """
+        with redone as (
+          select id, normalize(btrim(regexp_replace(
+            regexp_replace(
+              term_key,
+              '[\\u00ad\\u034f\\u061c\\u115f\\u1160\\u17b4\\u17b5\\u180b-\\u180f\\u200b-\\u200f'
+                || '\\u202a-\\u202e\\u2060-\\u206f\\u3164\\ufe00-\\ufe0f\\ufeff\\uffa0\\ufff0-\\ufff8'
+                || '\\U0001bca0-\\U0001bca3\\U0001d173-\\U0001d17a\\U000e0000-\\U000e0fff]',
+              '', 'g'),
+            '[ \\u00a0\\u1680\\u2000-\\u200a\\u2028\\u2029\\u202f\\u205f\\u3000]+', ' ', 'g'))) as term_key
+          from sense)
+        update sense set term_key = redone.term_key from redone
+        where sense.id = redone.id and sense.term_key <> redone.term_key
+        """,
+    ),
+    db_rules.on_update(
+      "sense_keeps_its_id_key_and_author",
+      "sense",
+      "new.id = old.id and new.term_key = old.term_key and new.author_id = old.author_id",
     ),
   ]
 }

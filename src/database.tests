@@ -1,10 +1,12 @@
 // What the database refuses by itself, whichever program sends the statement.
 import keys
 import sql
+import unicode
 import server/scenarios
 import server/test_db
 import ./main as server
 import ./scene { add_person, admin, enter_sense, propose, with_server }
+import ./text
 
 with scenarios
 with Keys, keys.KeyChecks = scene.fake_keys()
@@ -88,7 +90,7 @@ test "a reader can't become a link's approver by a change of accounts" {
 
 test "a sense keeps its key, its id and its author, and a link keeps its id" {
   with_glossary(() => {
-    rule = "sense_keeps_its_identity"
+    rule = "sense_keeps_its_id_key_and_author"
     expect outcome("update sense set term_key = 'flu' where id = 1") == rule
     expect outcome("update sense set id = 9 where id = 4") == rule
     expect outcome("update sense set author_id = 1 where id = 1") == rule
@@ -179,5 +181,23 @@ test "an upgrade ends a stored token of the first admin's, and no other" {
     expect test_db.rows("select name from account where token_hash is not null") == [[some("bo")]]
     expect outcome("update account set token_hash = 'x' where id = 1")
       .contains("first_admin_has_no_stored_token")
+  })
+}
+
+test "an upgrade gives each stored term the key that it's now looked up by" {
+  test_db.run(server.main, Migrations.steps[..22], autostart: false, () => {
+    marks = ["Default_Ignorable_Code_Point", "Z", "P"].flat_map(kind => scene.chars_that_are(kind))
+    terms = marks.map(c => "{c} CO{c}\u{302}te{c}{c}x {c}")
+    old_keys = terms.map(term => unicode.name_key(term))
+    expect outcome("""
+      insert into sense (language, term, term_key, definition, register, author_id)
+      select 'fr', term, term_key, 'x', 'clinical', 1
+      from unnest({terms}::text[], {old_keys}::text[]) as given (term, term_key)
+      """)
+      == "done"
+
+    start_server()
+    expect test_db.rows("select term_key from sense order by id").filter_map(row => copy row[0])
+      == terms.map(term => text.lookup_key(term))
   })
 }

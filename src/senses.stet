@@ -47,7 +47,7 @@ fn add_sense(author: Contributor, edit tx: Tx, new: NewSense) -> Created<Sense> 
     insert into {access.senses_to_write(author)}
       (language, term, term_key, definition, register, author_id)
     values (
-      {new.language.lower_ascii()}, {unicode.trim(new.term)}, {unicode.name_key(new.term)},
+      {new.language.lower_ascii()}, {unicode.trim(new.term)}, {text.lookup_key(new.term)},
       {unicode.trim(new.definition)}, {new.register}, {access.account_id(author.caller)})
     returning *
     """)))
@@ -80,6 +80,6 @@ fn list_senses(reader: Reader, search: Search, paging: owned.Wanted<100>) -> Pag
 pub fn matching(reader: Reader, search: Search) -> sql.Rows<Senses> {
   var rows = access.senses(reader).where("not is_retired")
   if search.language is some(tag) { rows = rows.where("language = {tag.lower_ascii()}") }
-  if search.term is some(term) { rows = rows.where("term_key = {unicode.name_key(term)}") }
+  if search.term is some(term) { rows = rows.where("term_key = {text.lookup_key(term)}") }
   rows
 }

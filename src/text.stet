@@ -12,6 +12,20 @@ pub fn is_line(text: Str, most: Int) -> Bool {
 expect is_line("حمى", 3) and not is_line("fever", 4)
 expect not is_line(each("", " ", "\u{3000}", "a\nb", "a\u{0}"), 9)
 
+// Terms that read the same have the same key. Pasted text often has marks that can't be seen, and
+// spaces of other kinds. Keys are stored, so a change to this needs a migration.
+pub fn lookup_key(term: Str) -> Text { unicode.name_key(as_read(term)) }
+
+// Returns the words that a reader sees, with one plain space between them.
+fn as_read(text: Str) -> Text {
+  var seen = ""
+  for c in text.chars {
+    if not unicode.is_default_ignorable(c) { seen.push_char(c) }
+  }
+
+  unicode.words(seen).join(" ")
+}
+
 // Returns true for the shape of a BCP 47 tag, without asking whether the language exists.
 pub fn is_language_tag(tag: Str) -> Bool {
   (language, _) = tag.cut('-')
