@@ -97,7 +97,9 @@ test "a malformed sense is refused" {
     for body in [
       sense_body("English", "cold"),
       sense_body("en", " "),
+      sense_body("en", "\u{200f}"),
       sense_body("en", "a\u{0}b"),
+      sense_body("en", "a\u{2028}b"),
       sense_body("en", "a".repeat(201)),
       sense_body("en", "cold", "slang"),
       `{"language":"en","term":"cold","register":"everyday"}`,
