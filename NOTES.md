@@ -28,5 +28,5 @@
 - Senses and links are never edited or deleted. A retired sense can still be read by its id, but isn't listed and can't be linked.
 - Looking up a term ignores case, outer spaces, the kind and number of spaces between words, and invisible characters such as direction marks. It doesn't ignore accents. A term is shown as it was entered.
 - A language is a tag such as `en` or `pt-BR`, in any case. `pt` and `pt-BR` are different languages.
-- A term is one line of up to 200 characters, a definition of up to 1,000, and an account's name of up to 100.
+- A term is one line of up to 200 characters, a definition of up to 1,000, and an account's name of up to 100. Each needs a character that can be seen.
 - Only the admin makes accounts, so contributors are trusted and have no quota. An account's role can't be changed, and its approvals stand after its token is revoked.

@@ -5,8 +5,8 @@ import unicode
 // the direction of text are allowed, since Arabic and Hebrew need them.
 pub fn is_line(text: Str, most: Int) -> Bool {
   text.char_count() <= most
-    and not unicode.trim(text).is_empty()
-    and not text.char_list().any(c => Int(c) is 0..=0x1f | 0x7f..=0x9f)
+    and not as_read(text).is_empty()
+    and not text.char_list().any(c => Int(c) is 0..=0x1f | 0x7f..=0x9f | 0x2028 | 0x2029)
 }
 
 expect is_line("حمى", 3) and not is_line("fever", 4)
