@@ -178,6 +178,11 @@ def check():
     # A second link from the source means that each candidate's search does have to be made.
     teased = maze(140, 500)
     link(teased, sense("en"))
+    vast = maze(140, 5000)
+    for _ in range(5):
+        namesake = sense("de", "lost")
+        link(namesake, vast + 1)
+        link(namesake, sense("en"))
     save()
 
     reply = translate("ordinary", common, "to=ti")
@@ -205,6 +210,9 @@ def check():
     assert (reply["total"], reply["candidates"][0]["support"]) == (5000, 1)
     reply = translate("maze with a dead end", teased, "to=es&max_links=8")
     assert (reply["total"], reply["candidates"][0]["support"]) == (500, 1)
+    status, body = call("/translations?from=de&term=lost&to=es&max_links=8")
+    assert status == 200, body
+    assert [item["total"] for item in json.loads(body)["items"]] == [5000] * 5
 
     reply = translate("largest reply", wordy, "to=fr&max_links=8&limit=100")
     assert [(c["length"], c["support"]) for c in reply["candidates"]] == [(8, 10)] * 100
