@@ -3,6 +3,7 @@
 import itertools
 import json
 import os
+import random
 import subprocess
 import time
 import urllib.error
@@ -11,6 +12,7 @@ from concurrent.futures import ThreadPoolExecutor
 
 TOKEN = "the-admin-token-for-scripts"
 CAPACITY = 20_000
+MOST_SECONDS = 10
 senses, links = [], []
 
 
@@ -127,6 +129,21 @@ def maze(size, targets):
     return source
 
 
+def tangle(rng):
+    """Thousands of candidates hang from a crowd, which only a few of the source's links reach."""
+    gates, size = rng.choice([1, 2, 4, 8]), rng.choice([140, 500, 2000])
+    relations = ["equal", "broader", "narrower"][: rng.randint(1, 3)]
+    statuses = ["approved", "pending"][: rng.randint(1, 2)]
+    source, crowd = sense("de"), [sense("fr") for _ in range(size)]
+    pairs = [(source, other) for other in [sense("en")] + crowd[:gates]]
+    pairs += rng.sample(list(itertools.combinations(crowd, 2)), 9000)
+    targets = [sense("es") for _ in range(10_000 // (gates + 2))]
+    pairs += [(other, target) for target in targets for other in rng.sample(crowd, gates + 2)]
+    for a, b in pairs:
+        link(a, b, rng.choice(relations), rng.choice(statuses))
+    return source, len(targets)
+
+
 def largest_reply():
     """A hundred candidates, each with ten routes of eight links between the longest terms."""
     def wordy(language):
@@ -143,8 +160,10 @@ def largest_reply():
 def translate(name, source, query):
     began = time.monotonic()
     status, body = call(f"/senses/{source}/translations?{query}")
-    print(f"{name}: {status}, {len(body)} bytes in {time.monotonic() - began:.3f} s", flush=True)
+    seconds = time.monotonic() - began
+    print(f"{name}: {status}, {len(body)} bytes in {seconds:.3f} s", flush=True)
     assert status == 200, body
+    assert seconds < MOST_SECONDS, f"{name} took {seconds:.0f} s"
     return json.loads(body)
 
 
@@ -183,6 +202,7 @@ def check():
         namesake = sense("de", "lost")
         link(namesake, vast + 1)
         link(namesake, sense("en"))
+    tangles = [tangle(random.Random(seed)) for seed in range(8)]
     save()
 
     reply = translate("ordinary", common, "to=ti")
@@ -210,6 +230,10 @@ def check():
     assert (reply["total"], reply["candidates"][0]["support"]) == (5000, 1)
     reply = translate("maze with a dead end", teased, "to=es&max_links=8")
     assert (reply["total"], reply["candidates"][0]["support"]) == (500, 1)
+    for seed, (source, total) in enumerate(tangles):
+        reply = translate(f"tangle {seed}", source, "to=es&max_links=8&include_pending=true")
+        assert (reply["total"], reply["searched_links"]) == (total, 8)
+
     status, body = call("/translations?from=de&term=lost&to=es&max_links=8")
     assert status == 200, body
     assert [item["total"] for item in json.loads(body)["items"]] == [5000] * 5
