@@ -21,7 +21,7 @@
 
 - A candidate's route is its shortest, except that any approved route comes before one with a pending link, and then any certain route before an uncertain one.
 - A route may pass through any language, including the source's and the target's, but never through one sense twice. `to` may be the source's own language, which finds the everyday word for a clinical one.
-- Support is counted up to 10, by taking the shortest remaining route each time. So it can be lower than the best choice of routes would give, or where links contradict each other (see above), but never higher. A route with a pending link doesn't support an approved one.
+- Support is counted up to 10, by taking the shortest remaining route each time. So it can be too low (see above, and `is_support_cut_short` in README.md), but never too high. A route with a pending link doesn't support an approved one.
 - Candidates with the same length and support are ordered approved first, then by less drift, and then oldest first.
 - `GET /translations` gives five senses to a page, and the first 20 candidates of each.
 - Two senses have at most one pending or approved link between them. To correct it, reject or withdraw it, and propose another.

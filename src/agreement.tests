@@ -61,7 +61,13 @@ fn decide(edit rng: random.Rng, id: Int, reviewer: TestClient) -> Status {
 }
 
 // The reply, as a client would read it.
-data Translations is Json { source: Word, searched_links: Int, total: Int, candidates: List<Shown> }
+data Translations is Json {
+  source: Word,
+  searched_links: Int,
+  is_support_cut_short: Bool,
+  total: Int,
+  candidates: List<Shown>,
+}
 
 data Shown {
   sense: Word,
@@ -105,7 +111,7 @@ fn Glossary.ask(self, asked: Word, to: Str, max_links: Int, include_pending: Boo
       json.decode<Translations>(admin().get("/senses/{source.id}/translations?{options}").body)
     expect json.decode<Translations>(by_term.json_at("items.{i}")) == reply
     expect reply.source == source and reply.searched_links == max_links
-    expect reply.total == reply.candidates.size
+    expect reply.total == reply.candidates.size and not reply.is_support_cut_short
 
     answers = reply.candidates.map(one => {
       route = @trail(source, one.route)

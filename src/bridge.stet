@@ -45,6 +45,10 @@ pub fn Candidate.support(self) -> Int { 1 + @corroboration.size }
 // Each route takes a search to find, and has a place in the reply.
 const max_support = 10
 
+// Every candidate has its own searches for support, and one that fails may try every link. So those
+// of one answer stop after this many steps in all, which take one to three seconds.
+const steps_for_support = 24_000_000
+
 // The route runs from `source` to `target` along at most `max_links` of these links, and never
 // comes to a sense twice.
 pub spec fn is_route(
@@ -79,20 +83,24 @@ pub spec fn are_different_words(found: [Candidate]) -> Bool {
   }
 }
 
-// Returns a candidate for each of `targets` that's within `max_links` of `source`, best first.
+// If support was cut short, the farther candidates may have more than they show.
+pub data Ranking { best_first: List<Candidate>, is_support_cut_short: Bool }
+
+// Returns a candidate for each of `targets` that's within `max_links` of `source`.
 pub fn candidates(
   links: [Link],
   source: Int,
   targets: Set<Int>,
   max_links: Int,
   include_pending: Bool,
-) -> List<Candidate> {
-  claim every one in result {
+  allowance: Int = steps_for_support,
+) -> Ranking {
+  claim every one in result.best_first {
     targets.has(one.route.end())
       and one.is_reached(source, followed(links, include_pending), max_links)
   }
 
-  claim are_different_words(result)
+  claim are_different_words(result.best_first)
 
   network = Network(links, include_pending)
   search = network.search(source, max_links, _ => :visit)
@@ -107,7 +115,8 @@ pub fn candidates(
     if targets.has(sense) { arrivals.get_or_insert(sense, []).push(visit) }
   }
 
-  var found = List<Candidate>()
+  // The nearest come first, so it's their support that's counted if the steps run out.
+  var found = List<Candidate>(), steps_left = allowance
   for target, visits in arrivals {
     invariant every one in found {
       targets.has(one.route.end()) and one.is_reached(source, network.links, max_links)
@@ -117,11 +126,11 @@ pub fn candidates(
     invariant are_different_words(found)
 
     (route, conflict) = best_routes(search, target, visits)
-    corroboration = corroborate(route, network, distances, max_links)
+    corroboration = corroborate(route, network, distances, max_links, edit steps_left)
     found.push(Candidate { route, corroboration, conflict })
   }
 
-  ranked(found)
+  Ranking { best_first: ranked(found), is_support_cut_short: steps_left <= 0 }
 }
 
 // Returns the route to show among those that arrive at `target`, and any that's as good but has
@@ -159,12 +168,14 @@ fn weakness(visit: Visit) -> (Bool, Bool, Int) {
 fn has_drifted(course: Course) -> Bool { course.has_widened or course.has_narrowed }
 
 // Takes the shortest route that agrees with `route` and avoids those taken so far, until there's
-// none. That may find fewer than the best choice of routes would, but never more.
+// none, or no steps are left. That may find fewer than the best choice of routes would, but never
+// more.
 fn corroborate(
   route: Chain,
   network: Network,
   distances: Map<Int, Int>,
   max_links: Int,
+  edit steps_left: Int,
 ) -> List<Chain> {
   claim every other in result {
     is_route(other, route.start(), route.end(), network.links, max_links)
@@ -175,12 +186,12 @@ fn corroborate(
   var found = List<Chain>(), used = Evidence {}
 
   // Each route needs one of the source's links to itself.
-  while 1 + found.size < min(max_support, network.link_count(route.start())) {
+  while steps_left > 0 and 1 + found.size < min(max_support, network.link_count(route.start())) {
     invariant found.is_empty() or used.covers(route)
     invariant every i in 0..found.size - 1 { used.covers(found[i]) }
 
     used.add(found.last() else route)
-    other = fresh_route(route, used, network, distances, max_links) else break
+    other = fresh_route(route, used, network, distances, max_links, edit steps_left) else break
 
     // `used` holds all that the earlier routes rest on, and this one avoids it.
     proof fresh_is_independent(used, route, other)
@@ -200,6 +211,7 @@ fn fresh_route(
   network: Network,
   distances: Map<Int, Int>,
   max_links: Int,
+  edit steps_left: Int,
 ) -> Chain? {
   claim if result is some(other) {
     is_route(other, route.start(), route.end(), network.links, max_links)
@@ -220,6 +232,7 @@ fn fresh_route(
     if is_in_reach and visit.course.can_become(course_back) { :visit } else { :skip }
   })
 
+  steps_left -= search.steps_tried
   last = try search.visits.last()
   if last.step.end() != source { return none }
   back = search.chain_to(last)

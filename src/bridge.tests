@@ -30,7 +30,9 @@ fn Chain.described(self) -> Text { "{@senses().map(id => "{id}").join("")} {@ver
 
 // Every example translates sense 0 into sense 9.
 fn to_nine(text: Str, max_links: Int = 4) -> Candidate? {
-  candidates(parse_links(text), 0, Set.of([9]), max_links, true).first().map(found => copy found)
+  candidates(parse_links(text), 0, Set.of([9]), max_links, true).best_first
+    .first()
+    .map(found => copy found)
 }
 
 fn route(text: Str, max_links: Int = 4) -> Text {
@@ -71,7 +73,7 @@ test "a rejected or a withdrawn link isn't followed, even if it was loaded" {
 }
 
 test "a pending link is only followed on request, even if it was loaded" {
-  found = candidates(parse_links("0=8 0=9?"), 0, Set.of([8, 9]), 4, false)
+  found = candidates(parse_links("0=8 0=9?"), 0, Set.of([8, 9]), 4, false).best_first
   expect found.map(one => one.route.end()) == [8]
 }
 
@@ -105,12 +107,12 @@ test "support is counted up to ten" {
     }
   }
 
-  expect candidates(given, 0, Set.of([1]), 4, true)[0].support() == 10
+  expect candidates(given, 0, Set.of([1]), 4, true).best_first[0].support() == 10
 }
 
 test "candidates rank by length, then by support, and then by drift" {
   given = parse_links("0=1 0=2 0=3 1<5 1=6 2=7 3=7 0<8")
-  found = candidates(given, 0, Set.of([5, 6, 7, 8]), 2, true)
+  found = candidates(given, 0, Set.of([5, 6, 7, 8]), 2, true).best_first
   expect found.map(one => one.route.end()) == [8, 7, 6, 5]
 }
 
@@ -146,7 +148,7 @@ fn Chain.trail(self) -> Trail {
 
 fn compare_with_model(given: [Link], max_links: Int) {
   targets: List<Int> = [0, 3, 4, 5]
-  answers = candidates(given, 0, Set.of(targets), max_links, true).map(one => Answer {
+  answers = candidates(given, 0, Set.of(targets), max_links, true).best_first.map(one => Answer {
     route: one.route.trail(),
     supporting: one.corroboration.map(other => other.trail()),
     conflict: one.conflict.map(other => other.trail()),
@@ -164,7 +166,7 @@ fn compare_with_model(given: [Link], max_links: Int) {
 test "support that's tangled with a contradicting route of equals may go uncounted" {
   given = parse_links("0<5 5=1 1>2 2=3 3=1 1=0 5=4 4>2")
   compare_with_model(given, 5)
-  expect candidates(given, 0, Set.of([5]), 5, true)[0].support() == 1
+  expect candidates(given, 0, Set.of([5]), 5, true).best_first[0].support() == 1
 }
 
 test "the search agrees with the model" (drawn: List<Drawn>, max_links: MaxLinks) {
@@ -172,16 +174,42 @@ test "the search agrees with the model" (drawn: List<Drawn>, max_links: MaxLinks
 }
 
 // Generated lists are mostly short, and it takes a crowded network for routes to compete.
+fn crowded(edit rng: random.Rng) -> List<Link> {
+  links_of(List.filled_by(16, _ => Drawn {
+    a: rng.below(6),
+    b: rng.below(6),
+    relation: [Relation.equal, :equal, :broader, :narrower][rng.below(4)],
+    is_pending: rng.below(6) == 0,
+  }))
+}
+
 test "the search agrees with the model on crowded networks" {
   var rng = random.new(1)
-  for round in 0..500 {
-    drawn = List.filled_by(16, _ => Drawn {
-      a: rng.below(6),
-      b: rng.below(6),
-      relation: [Relation.equal, :equal, :broader, :narrower][rng.below(4)],
-      is_pending: rng.below(6) == 0,
-    })
+  for round in 0..500 { compare_with_model(crowded(edit rng), 1 + round % 5) }
+}
 
-    compare_with_model(links_of(drawn), 1 + round % 5)
+test "running out of steps only loses support, and the answer says so" (seed: u32) {
+  var rng = random.new(seed)
+  (given, targets) = (crowded(edit rng), Set.of([3, 4, 5]))
+  whole = candidates(given, 0, targets, 4, true)
+  expect not whole.is_support_cut_short
+
+  for allowance in 0..100 by 3 {
+    part = candidates(given, 0, targets, 4, true, allowance)
+    expect part.is_support_cut_short or part == whole
+    expect part.best_first.size == whole.best_first.size
+    for one in part.best_first {
+      expect whole.best_first.any(full => {
+        one.route == full.route
+          and one.conflict == full.conflict
+          and one.corroboration == full.corroboration.first_items(one.corroboration.size)
+      })
+    }
   }
+}
+
+test "the nearest candidate's support is counted first" {
+  given = parse_links("0=1 0=2 1=8 2=8 0=9 1=9")
+  cut = candidates(given, 0, Set.of([8, 9]), 2, true, allowance: 1)
+  expect cut.best_first.map(one => (one.route.end(), one.support())) == [(9, 2), (8, 1)]
 }

@@ -56,8 +56,8 @@ pub type Visit {
   claim @course.has_narrowed == @steps.any(step => step.effect() == :narrows)
   claim @course.is_unapproved == @steps.any(step => not step.is_approved())
 
-// A search's visits, shortest first.
-pub type Search { pub readonly visits: List<Visit> }
+// A search's visits, shortest first, and how much work it took.
+pub type Search { pub readonly visits: List<Visit>, pub readonly steps_tried: Int = 0 }
   claim every at, visit in @visits {
     if visit.previous is some(earlier) { 0 <= earlier < at }
   }
@@ -95,6 +95,7 @@ pub fn Network.search(self, start: Int, max_links: Int, choose: fn(Visit) -> Cho
         invariant every visit in search.visits { @has_chain(start, max_links, visit.steps) }
         invariant every visit in search.visits { choose(visit) != :skip }
 
+        search.steps_tried += 1
         next_course = course.after(step)
         if seen.has((step.end(), next_course)) or search.has_left(previous, step.end()) { continue }
 

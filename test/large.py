@@ -157,14 +157,16 @@ def largest_reply():
     return source
 
 
-def translate(name, source, query):
+def translate(name, source, query, may_be_cut_short=False):
     began = time.monotonic()
     status, body = call(f"/senses/{source}/translations?{query}")
     seconds = time.monotonic() - began
     print(f"{name}: {status}, {len(body)} bytes in {seconds:.3f} s", flush=True)
     assert status == 200, body
     assert seconds < MOST_SECONDS, f"{name} took {seconds:.0f} s"
-    return json.loads(body)
+    reply = json.loads(body)
+    assert may_be_cut_short or not reply["is_support_cut_short"], name
+    return reply
 
 
 def review(count):
@@ -231,12 +233,14 @@ def check():
     reply = translate("maze with a dead end", teased, "to=es&max_links=8")
     assert (reply["total"], reply["candidates"][0]["support"]) == (500, 1)
     for seed, (source, total) in enumerate(tangles):
-        reply = translate(f"tangle {seed}", source, "to=es&max_links=8&include_pending=true")
+        query = "to=es&max_links=8&include_pending=true"
+        reply = translate(f"tangle {seed}", source, query, may_be_cut_short=True)
         assert (reply["total"], reply["searched_links"]) == (total, 8)
 
     status, body = call("/translations?from=de&term=lost&to=es&max_links=8")
     assert status == 200, body
-    assert [item["total"] for item in json.loads(body)["items"]] == [5000] * 5
+    items = json.loads(body)["items"]
+    assert [(item["total"], item["is_support_cut_short"]) for item in items] == [(5000, True)] * 5
 
     reply = translate("largest reply", wordy, "to=fr&max_links=8&limit=100")
     assert [(c["length"], c["support"]) for c in reply["candidates"]] == [(8, 10)] * 100
