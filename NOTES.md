@@ -2,11 +2,14 @@
 
 ## Open questions
 
-- **Should a short, drifted candidate rank above a longer, exact one?** The spec ranks "by length and independent support", so it does. The verdict only breaks ties.
+- **Should a short, drifted candidate rank above a longer, exact one?** The spec ranks "by length and independent support", so it does. The verdict only breaks ties. So where a wider word has 20 narrower ones, `GET /translations` can show only those, all uncertain, and leave out an exact word that's three links away. The alternative is to rank uncertain words last.
 - **What makes support independent?** Here, routes are independent if they share no link and no sense between their ends. They may still share a language or a contributor.
-- **Is it acceptable to miss some support where the links contradict each other?** If a word is shown as broader or narrower, and a route of equals also leads to it, a longer agreeing route that crosses that one may go uncounted. Finding every such route would make the search far slower on just those tangles, so the count stays low there.
+- **Is it acceptable to miss some support?** The shortest route is taken first, and may block two others. With equal links s–a, s–b, a–c, a–d, b–c, c–t and d–t, entered in that order, t has support 1, and without a–c it has 2. On random glossaries that hit 3 of the 600 words that had several routes. Also, if a word is shown as broader or narrower, and a route of equals also leads to it, a longer agreeing route that crosses that one may go uncounted. An exact count would make the search far slower, so the count stays low there.
 - **May a link that awaits review be followed?** Only if the caller asks for that, and the result is never exact.
-- **What if approved links contradict each other?** The shorter route is believed. Between equally short ones, the one that drifts is shown, with the other beside it. Approving a contradictory link isn't refused.
+- **What if approved links contradict each other?** The shorter route is believed, so a word is called exact, with no warning, even if a longer approved route says that it's broader. Between equally short ones, the one that drifts is shown, with the other beside it. If one is broader and the other narrower, the order of entry decides, and two words can each be shown as broader than the other. Approving a contradictory link isn't refused. The alternative is to show a conflict of any length, and call such a word uncertain.
+- **Which of two equally good routes gives `drift`?** The one that's found first, so a word can show 2 though a supporting route of the same length has 1. The alternative is the least.
+- **Should a lookup forgive more?** "inme" doesn't find the Turkish "İnme", nor "AĞRI" "ağrı". "Crohn's" doesn't find "Crohn’s", nor "MRI" "ＭＲＩ". The answer is then empty. Matching them would need Turkish rules of case for that language alone, and a list of the signs that count as the same.
+- **Is an admin trusted not to approve their own link?** They can make a token for any reviewer, and approve it in that name. So can a person who has two accounts, which is the only way to promote a contributor, and so can anyone who writes to the database directly.
 
 ## Rules that must always hold
 
