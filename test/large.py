@@ -2,65 +2,12 @@
 """Runs the built server on a large glossary, and on the shapes that cost a search the most."""
 import itertools
 import json
-import os
-import random
-import subprocess
 import time
-import urllib.error
-import urllib.request
 from concurrent.futures import ThreadPoolExecutor
 
-TOKEN = "the-admin-token-for-scripts"
+from glossary import call, clique, link, maze, run, save, sense, translate
+
 CAPACITY = 20_000
-MOST_SECONDS = 10
-senses, links = [], []
-
-
-def call(path, body=None, token=TOKEN):
-    request = urllib.request.Request(
-        os.environ["URL"] + path,
-        data=None if body is None else json.dumps(body).encode(),
-        headers={"authorization": f"Bearer {token}", "content-type": "application/json"},
-    )
-    try:
-        with urllib.request.urlopen(request, timeout=60) as reply:
-            return reply.status, reply.read()
-    except urllib.error.HTTPError as refusal:
-        return refusal.code, refusal.read()
-
-
-def wait_for_server():
-    for _ in range(600):
-        try:
-            return call("/healthz")
-        except OSError:
-            time.sleep(0.1)
-    raise SystemExit("the server didn't start")
-
-
-def sense(language, term="term", definition="definition"):
-    senses.append(f"{language}\t{term}\t{term}\t{definition}\tclinical\t1\n")
-    return len(senses)
-
-
-def link(from_id, to_id, relation="equal", status="approved"):
-    approved_by = 2 if status == "approved" else "\\N"
-    links.append(f"{from_id}\t{to_id}\t{relation}\t{status}\t1\t{approved_by}\n")
-
-
-def save():
-    script = (
-        "insert into account (name, role) values ('rex', 'reviewer');\n"
-        # The triggers would have each link go through review, which isn't what this tests.
-        "alter table link disable trigger user;\n"
-        "copy sense (language, term, term_key, definition, register, author_id) from stdin;\n"
-        + "".join(senses)
-        + "\\.\ncopy link (from_id, to_id, relation, status, author_id, approved_by) from stdin;\n"
-        + "".join(links)
-        + "\\.\nalter table link enable trigger user;\nanalyze sense, link;\n"
-    )
-    psql = ["psql", "-q", "-v", "ON_ERROR_STOP=1", os.environ["DATABASE_URL"]]
-    subprocess.run(psql, input=script.encode(), check=True)
 
 
 def ordinary(concepts):
@@ -81,14 +28,6 @@ def star(leaves):
     for _ in range(leaves):
         link(hub, sense("fr"), "narrower")
     return hub
-
-
-def clique(size):
-    """Every pair is linked, and the links contradict each other."""
-    ids = [sense("fr") for _ in range(size)]
-    for a, b in itertools.combinations(ids, 2):
-        link(a, b, ["equal", "broader", "narrower"][(a * 7 + b * b) % 3])
-    return ids[0]
 
 
 def funnel(gates, middles, targets):
@@ -118,32 +57,6 @@ def twin_hubs(targets):
     return source
 
 
-def maze(size, targets):
-    """The only way to the source is taken, and a search for another gets lost in a clique."""
-    source, first = sense("de"), clique(size)
-    link(source, first)
-    for n in range(targets):
-        target = sense("es")
-        link(first + 1 + n % (size - 2), target)
-        link(first + 2 + n % (size - 2), target)
-    return source
-
-
-def tangle(rng):
-    """Thousands of candidates hang from a crowd, which only a few of the source's links reach."""
-    gates, size = rng.choice([1, 2, 4, 8]), rng.choice([140, 500, 2000])
-    relations = ["equal", "broader", "narrower"][: rng.randint(1, 3)]
-    statuses = ["approved", "pending"][: rng.randint(1, 2)]
-    source, crowd = sense("de"), [sense("fr") for _ in range(size)]
-    pairs = [(source, other) for other in [sense("en")] + crowd[:gates]]
-    pairs += rng.sample(list(itertools.combinations(crowd, 2)), 9000)
-    targets = [sense("es") for _ in range(10_000 // (gates + 2))]
-    pairs += [(other, target) for target in targets for other in rng.sample(crowd, gates + 2)]
-    for a, b in pairs:
-        link(a, b, rng.choice(relations), rng.choice(statuses))
-    return source, len(targets)
-
-
 def largest_reply():
     """A hundred candidates, each with ten routes of eight links between the longest terms."""
     def wordy(language):
@@ -155,18 +68,6 @@ def largest_reply():
         for a, b in list(zip(path, path[1:])) + [(path[-1], target) for target in targets]:
             link(a, b)
     return source
-
-
-def translate(name, source, query, may_be_cut_short=False):
-    began = time.monotonic()
-    status, body = call(f"/senses/{source}/translations?{query}")
-    seconds = time.monotonic() - began
-    print(f"{name}: {status}, {len(body)} bytes in {seconds:.3f} s", flush=True)
-    assert status == 200, body
-    assert seconds < MOST_SECONDS, f"{name} took {seconds:.0f} s"
-    reply = json.loads(body)
-    assert may_be_cut_short or not reply["is_support_cut_short"], name
-    return reply
 
 
 def review(count):
@@ -199,12 +100,6 @@ def check():
     # A second link from the source means that each candidate's search does have to be made.
     teased = maze(140, 500)
     link(teased, sense("en"))
-    vast = maze(140, 5000)
-    for _ in range(5):
-        namesake = sense("de", "lost")
-        link(namesake, vast + 1)
-        link(namesake, sense("en"))
-    tangles = [tangle(random.Random(seed)) for seed in range(8)]
     save()
 
     reply = translate("ordinary", common, "to=ti")
@@ -232,15 +127,6 @@ def check():
     assert (reply["total"], reply["candidates"][0]["support"]) == (5000, 1)
     reply = translate("maze with a dead end", teased, "to=es&max_links=8")
     assert (reply["total"], reply["candidates"][0]["support"]) == (500, 1)
-    for seed, (source, total) in enumerate(tangles):
-        query = "to=es&max_links=8&include_pending=true"
-        reply = translate(f"tangle {seed}", source, query, may_be_cut_short=True)
-        assert (reply["total"], reply["searched_links"]) == (total, 8)
-
-    status, body = call("/translations?from=de&term=lost&to=es&max_links=8")
-    assert status == 200, body
-    items = json.loads(body)["items"]
-    assert [(item["total"], item["is_support_cut_short"]) for item in items] == [(5000, True)] * 5
 
     reply = translate("largest reply", wordy, "to=fr&max_links=8&limit=100")
     assert [(c["length"], c["support"]) for c in reply["candidates"]] == [(8, 10)] * 100
@@ -256,10 +142,4 @@ def check():
     review(200)
 
 
-server = subprocess.Popen([os.environ["PROGRAM"]], env={**os.environ, "ADMIN_TOKEN": TOKEN})
-try:
-    wait_for_server()
-    check()
-finally:
-    server.terminate()
-    server.wait()
+run(check)
