@@ -185,3 +185,110 @@ test "a malformed question is refused" {
     expect anonymous().get("/senses/{fever}/translations?to=fr").status() == 401
   })
 }
+
+// ## Small glossaries, entered in either order
+
+// The ids of the senses by their terms, and of the links as they were written.
+data Entered { senses: Map<Text, Int> = Map(), links: Map<Text, Int> = Map() }
+
+// Enters links such as "s=a a<t b>t?" between new senses. "a<t" says that t is broader, and "?"
+// that the link is pending. s is Ukrainian, t and any u are Somali, and the rest are English.
+fn enter(text: Str, is_reversed: Bool) -> Entered {
+  var entered = Entered {}, words = text.words().list()
+  if is_reversed { words.reverse() }
+  rex = add_person("rex", "reviewer")
+  for word in words {
+    ends = word.trim_suffix("?").split_in(signs).map(term => {
+      language = match term[0] {
+        's' => "uk"
+        't' | 'u' => "so"
+        else => "en"
+      }
+
+      if not entered.senses.has(term) { entered.senses[term] = sense(language, term) }
+      entered.senses[term]
+    })
+
+    relation = if word.has('=') { "equal" } else if word.has('<') { "broader" } else { "narrower" }
+    id = pending(ends[0], relation, ends[1])
+    entered.links[word] = id
+    if not word.ends_with("?") { expect rex.post("/links/{id}/approve", "").status() == 200 }
+  }
+
+  entered
+}
+
+const signs = ascii_set("=<>")
+
+fn Entered.ask(self, options: Str = "") -> Reply { ask(@senses["s"], "to=so&{options}") }
+
+// Returns one of the first candidate's routes, as in "s=a<t broader".
+fn route(reply: Reply, field: Str = "route") -> Text {
+  if not reply.json_at("candidates.0").contains(field.cut('.').0) { return "none" }
+  path = "candidates.0.{field}"
+  var written = reply.text_at("source.term")
+  for i in 0..reply.int_at("{path}.steps.size") {
+    written.add(match reply.text_at("{path}.steps.{i}.meaning") {
+      "keeps" => "="
+      "widens" => "<"
+      else => ">"
+    })
+
+    written.add(reply.text_at("{path}.steps.{i}.to.term"))
+  }
+
+  "{written} {reply.text_at("{path}.verdict")}"
+}
+
+fn conflict(reply: Reply) -> Text { route(reply, "conflicting_route") }
+fn verdict(reply: Reply) -> Text { reply.text_at("candidates.0.verdict") }
+
+test "a word isn't called exact while a longer route says that it's broader" {
+  is_reversed = each(false, true)
+  with_server(() => {
+    entered = enter("s=t s=a a<t", is_reversed)
+    reply = entered.ask()
+    expect verdict(reply) == "disputed"
+    expect route(reply) == "s=t exact" and conflict(reply) == "s=a<t broader"
+    expect ["length", "drift", "support"].map(name => reply.int_at("candidates.0.{name}"))
+      == [1, 0, 1]
+
+    near = entered.ask("max_links=1")
+    expect admin().post("/links/{entered.links["a<t"]}/reject", "").status() == 200
+    for calm in [near, entered.ask()] {
+      expect verdict(calm) == "exact" and conflict(calm) == "none"
+    }
+  })
+}
+
+test "two words aren't each called broader than the other" {
+  is_reversed = each(false, true)
+  with_server(() => {
+    entered = enter("s<a b>t s=b a=t", is_reversed)
+    (there, back) = (entered.ask(), ask(entered.senses["t"], "to=uk"))
+    expect verdict(there) == "disputed" and verdict(back) == "disputed"
+    expect [route(there), conflict(there)].sorted() == ["s<a=t broader", "s=b>t narrower"]
+    expect [route(back), conflict(back)].sorted() == ["t<b=s broader", "t=a>s narrower"]
+  })
+}
+
+test "a contradiction is found though another way to its senses leads through the word" {
+  is_reversed = each(false, true)
+  with_server(() => {
+    entered = enter("s=t t<b s=a a<b b=c c=t", is_reversed)
+    reply = entered.ask()
+    expect verdict(reply) == "disputed" and conflict(reply) == "s=a<b=c=t broader"
+    expect verdict(entered.ask("max_links=3")) == "exact"
+  })
+}
+
+test "an uncertain route disputes nothing, and a pending one only disputes another" {
+  is_reversed = each(false, true)
+  with_server(() => {
+    expect verdict(enter("s=t s<a a>t", is_reversed).ask()) == "exact"
+    expect verdict(enter("s=t s=a a<t?", is_reversed).ask("include_pending=true")) == "exact"
+
+    reply = enter("s=t? s=a a<t?", is_reversed).ask("include_pending=true")
+    expect verdict(reply) == "disputed" and route(reply) == "s=t unconfirmed"
+  })
+}
