@@ -116,9 +116,10 @@ fn Glossary.ask(self, asked: Word, to: Str, max_links: Int, include_pending: Boo
     answers = reply.candidates.map(one => {
       route = @trail(source, one.route)
       expect one.sense == one.route.steps[one.length - 1].to and one.length == route.links.size
-      expect one.verdict == route.verdict and one.drift == route.drift
+      expect one.drift == route.drift
       expect one.support == 1 + one.supporting_routes.size
       Answer {
+        verdict: one.verdict,
         route,
         supporting: one.supporting_routes.map(other => @trail(source, other)),
         conflict: one.conflicting_route.map(other => @trail(source, other)),

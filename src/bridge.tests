@@ -149,6 +149,7 @@ fn Chain.trail(self) -> Trail {
 fn compare_with_model(given: [Link], max_links: Int) {
   targets: List<Int> = [0, 3, 4, 5]
   answers = candidates(given, 0, Set.of(targets), max_links, true).best_first.map(one => Answer {
+    verdict: one.route.verdict().name,
     route: one.route.trail(),
     supporting: one.corroboration.map(other => other.trail()),
     conflict: one.conflict.map(other => other.trail()),
@@ -186,6 +187,30 @@ fn crowded(edit rng: random.Rng) -> List<Link> {
 test "the search agrees with the model on crowded networks" {
   var rng = random.new(1)
   for round in 0..500 { compare_with_model(crowded(edit rng), 1 + round % 5) }
+}
+
+// Nine senses that are mostly equal. The routes that drift are long, and cross those that don't.
+fn winding(edit rng: random.Rng) -> List<Link> {
+  var pairs = List<(Int, Int)>()
+  for to_id in 0..9 {
+    for from_id in 0..to_id { pairs.push((from_id, to_id)) }
+  }
+
+  rng.shuffle(edit pairs)
+  List.filled_by(10 + rng.below(7), id => Link {
+    id,
+    from_id: pairs[id].0,
+    to_id: pairs[id].1,
+    relation: if rng.below(5) > 0 { :equal } else { [Relation.broader, :narrower][rng.below(2)] },
+    status: if rng.below(10) > 0 { :approved } else { :pending },
+    author_id: 1,
+  })
+}
+
+test "the search agrees with the model on long and winding routes" {
+  set_time_limit(120s)
+  var rng = random.new(1)
+  for round in 0..2000 { compare_with_model(winding(edit rng), 4 + round % 5) }
 }
 
 test "running out of steps only loses support, and the answer says so" (seed: u32) {

@@ -6,7 +6,7 @@ import ./links { Link, Relation }
 pub data Trail { senses: List<Int>, links: List<Int>, verdict: Text, drift: Int }
 
 // What the program said about one candidate.
-pub data Answer { route: Trail, supporting: List<Trail>, conflict: Trail? }
+pub data Answer { verdict: Text, route: Trail, supporting: List<Trail>, conflict: Trail? }
 
 pub data Question { source: Int, targets: List<Int>, max_links: Int, include_pending: Bool }
 
@@ -71,6 +71,11 @@ fn is_among(found: Trail, paths: [Walk]) -> Bool {
   })
 }
 
+// `all_paths` lists the shorter ones first.
+fn shortest(paths: [Walk]) -> List<Walk> {
+  paths.filter(path => path.links.size == paths[0].links.size)
+}
+
 // The paths have the same ends.
 fn overlap(a: [Int], b: [Int]) -> Bool { a == b or a[1..a.size - 1].any(sense => b.has(sense)) }
 
@@ -85,15 +90,29 @@ pub fn expect_right(answers: [Answer], given: [Link], question: Question) {
     target = last_of(one.route.senses)
     arriving = paths.filter(path => last_of(path.senses) == target)
     best = arriving.filter(path => arriving.all(other => path.cost() <= other.cost()))
-    is_disputed = best.any(path => path.verdict() != best[0].verdict())
-    expect is_among(one.route, best) and (one.conflict is not none) == is_disputed
-    if one.conflict is some(other) {
-      expect is_among(other, best) and other.verdict != one.route.verdict
-      expect one.route.drift > 0
+    expect is_among(one.route, best)
+    if best.any(path => path.verdict() != best[0].verdict()) { expect one.route.drift > 0 }
+
+    // A word is disputed just if a path contradicts its route, and a shortest one is shown.
+    pending = min(best[0].pending, 1)
+    rivals = arriving.filter(path => {
+      not [path.verdict(), one.route.verdict].has("uncertain")
+        and path.verdict() != one.route.verdict
+        and (path.pending == 0 or pending > 0)
+    })
+
+    expect one.verdict == if rivals.is_empty() { one.route.verdict } else { "disputed" }
+    expect (one.conflict is none) == rivals.is_empty()
+    if one.conflict is some(other) { expect is_among(other, shortest(rivals)) }
+
+    // The harm, whichever route was chosen: a word gets a plain verdict that approved links deny.
+    if ["exact", "broader", "narrower"].has(one.verdict) {
+      expect arriving.all(
+        path => path.pending > 0 or ["uncertain", one.verdict].has(path.verdict())
+      )
     }
 
     // The routes agree, don't overlap, and leave room for no other.
-    pending = min(best[0].pending, 1)
     agreeing = arriving.filter(path => {
       path.verdict() == one.route.verdict and min(path.pending, 1) == pending
     })
