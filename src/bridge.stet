@@ -103,7 +103,7 @@ pub fn candidates(
   claim are_different_words(result.best_first)
 
   network = Network(links, include_pending)
-  search = network.search(source, max_links, _ => :visit)
+  search = network.search(source, max_links, thorough_for: 0, _ => :visit)
   var arrivals = Map<Int, List<Visit>>(), distances = Map<Int, Int>()
   for visit in search.visits {
     invariant every sense, visits in arrivals {
@@ -145,7 +145,7 @@ fn best_routes(search: Search, target: Int, arrivals: [Visit]) -> (Chain, Chain?
   claim if result.1 is some(other) { disputes(other, result.0) }
 
   // If equally good routes disagree, the one that admits to drift is the safer one to show.
-  best_first = arrivals.sorted_by(visit => (weakness(visit), not has_drifted(visit.course)))
+  best_first = arrivals.sorted_by(visit => (weakness(visit), not visit.course.has_drifted()))
   best = best_first[0]
   route = search.chain_to(best)
   rival = best_first.first_where(other => {
@@ -164,8 +164,6 @@ spec fn arrive_at(search: Search, visits: [Visit], target: Int) -> Bool {
 fn weakness(visit: Visit) -> (Bool, Bool, Int) {
   (visit.course.is_unapproved, visit.course.verdict() == :uncertain, visit.length)
 }
-
-fn has_drifted(course: Course) -> Bool { course.has_widened or course.has_narrowed }
 
 // Takes the shortest route that agrees with `route` and avoids those taken so far, until there's
 // none, or no steps are left. That may find fewer than the best choice of routes would, but never
@@ -221,7 +219,7 @@ fn fresh_route(
   claim if result is some(other) { used.is_avoided_by(other) }
 
   (source, course_back) = (route.start(), route.reversed().course())
-  search = network.search(route.end(), max_links, visit => {
+  search = network.search(route.end(), max_links, thorough_for: 0, visit => {
     sense = visit.step.end()
     if used.links.has(visit.step.link.id) or used.senses.has(sense) { return :skip }
     if sense == source {

@@ -65,6 +65,18 @@ test "when equally short routes disagree, the translation isn't called exact" {
   expect route("0=1 1=9 0=2 2>9") == "029 narrower" and conflict("0=1 1=9 0=2 2>9") == "019 exact"
 }
 
+test "only a thorough search gets past a sense that the first chain has passed" {
+  network = Network(parse_links("0=9 9<2 0=1 1<2 2=3 3=9"), true)
+  for (thorough_for, lengths) in [(0, "1"), (1000, "1 4")] {
+    search = network.search(0, 4, thorough_for, visit => {
+      if visit.course.has_narrowed { :skip } else { :visit }
+    })
+
+    arrivals = search.visits.filter(visit => visit.step.end() == 9)
+    expect arrivals.map(visit => "{visit.length}").join(" ") == lengths
+  }
+}
+
 test "a rejected or a withdrawn link isn't followed, even if it was loaded" {
   mark = each("x", "w")
   expect route("0=9{mark}") == "none" and route("0=1 1=9{mark}") == "none"

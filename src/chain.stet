@@ -45,6 +45,8 @@ pub fn Course.after(self, step: Step) -> Course {
   }
 }
 
+pub fn Course.has_drifted(self) -> Bool { @has_widened or @has_narrowed }
+
 // Returns true if more steps could turn this course into `goal`.
 pub fn Course.can_become(self, goal: Course) -> Bool {
   (goal.has_widened or not @has_widened)

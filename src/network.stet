@@ -1,6 +1,7 @@
 // Some links, and a breadth-first search along them.
 import ./chain { Chain, Course, Step }
 import ./links { Link, Status }
+import ./sieve { Sieve }
 
 pub type Network { steps_from: Map<Int, List<Step>>, pub readonly links: ProofOnly<List<Link>> }
   claim every sense, steps in @steps_from {
@@ -77,12 +78,22 @@ spec fn steps_to(visits: [Visit], last: Int?) -> [Step] {
 pub type Choice = visit | skip | visit_and_stop
 
 // A sense is visited once for each course that reaches it, since the shortest chain may drift where
-// a longer one doesn't. No chain comes to the same sense twice.
-pub fn Network.search(self, start: Int, max_links: Int, choose: fn(Visit) -> Choice) -> Search {
+// a longer one doesn't. No chain comes to the same sense twice, so where links contradict each
+// other, that one visit may close the only way on.
+//
+// Until it has tried `thorough_for` steps, the search also visits a sense again by chains that
+// leave other ways open. If it ends sooner, it has a shortest chain for each certain verdict.
+pub fn Network.search(
+  self,
+  start: Int,
+  max_links: Int,
+  thorough_for: Int,
+  choose: fn(Visit) -> Choice,
+) -> Search {
   claim every visit in result.visits { @has_chain(start, max_links, visit.steps) }
   claim every visit in result.visits { choose(visit) != :skip }
 
-  var search = Search { visits: [] }, seen = Set<(Int, Course)>()
+  var search = Search { visits: [] }, seen = Set<(Int, Course)>(), sieve = Sieve()
   var sense = start, course = Course {}, length = 0, previous: Int? = none
   while length < max_links {
     invariant search.is_at(previous, start, sense, course, length)
@@ -90,14 +101,17 @@ pub fn Network.search(self, start: Int, max_links: Int, choose: fn(Visit) -> Cho
     invariant every visit in search.visits { choose(visit) != :skip }
 
     if @steps_from.get(sense) is some(steps) {
+      equals = if thorough_for > 0 { search.equals_on(previous) } else { List<Int>() }
       for step in steps {
         invariant search.is_at(previous, start, sense, course, length)
         invariant every visit in search.visits { @has_chain(start, max_links, visit.steps) }
         invariant every visit in search.visits { choose(visit) != :skip }
 
         search.steps_tried += 1
+        is_thorough = search.steps_tried < thorough_for
         next_course = course.after(step)
-        if seen.has((step.end(), next_course)) or search.has_left(previous, step.end()) { continue }
+        end = (step.end(), next_course)
+        if (not is_thorough and seen.has(end)) or search.has_left(previous, step.end()) { continue }
 
         next = Visit {
           step,
@@ -109,7 +123,12 @@ pub fn Network.search(self, start: Int, max_links: Int, choose: fn(Visit) -> Cho
 
         choice = choose(next)
         if choice == :skip { continue }
-        seen.add((step.end(), next.course))
+        if is_thorough {
+          links_left = max_links - next.length
+          if not sieve.admits(end, equals, links_left, edit search.steps_tried) { continue }
+        }
+
+        seen.add(end)
         search.visits.push(next)
         if choice == :visit_and_stop { return search }
       }
@@ -160,6 +179,17 @@ fn Search.has_left(self, last: Int?, sense: Int) -> Bool {
   }
 
   false
+}
+
+// Returns the senses that the chain to the visit at `last` came to before it drifted.
+fn Search.equals_on(self, last: Int?) -> List<Int> {
+  var equals = List<Int>(), previous = last
+  while previous is some(at) {
+    if not @visits[at].course.has_drifted() { equals.push(@visits[at].step.end()) }
+    previous = @visits[at].previous
+  }
+
+  equals
 }
 
 // Returns the chain from the search's start to one of its visits.
