@@ -6,7 +6,6 @@
 - **What makes support independent?** Here, routes are independent if they share no link and no sense between their ends. They may still share a language or a contributor.
 - **Is it acceptable to miss some support?** The shortest route is taken first, and may block two others. With equal links s–a, s–b, a–c, a–d, b–c, c–t and d–t, entered in that order, t has support 1, and without a–c it has 2. On random glossaries that hit 3 of the 600 words that had several routes. Also, if a word is shown as broader or narrower, and a route of equals also leads to it, a longer agreeing route that crosses that one may go uncounted. An exact count would make the search far slower, so the count stays low there.
 - **May a link that awaits review be followed?** Only if the caller asks for that, and the result is never exact.
-- **What if approved links contradict each other?** The shorter route is believed, so a word is called exact, with no warning, even if a longer approved route says that it's broader. Between equally short ones, the one that drifts is shown, with the other beside it. If one is broader and the other narrower, the order of entry decides, and two words can each be shown as broader than the other. Approving a contradictory link isn't refused. The alternative is to show a conflict of any length, and call such a word uncertain.
 - **Which of two equally good routes gives `drift`?** The one that's found first, so a word can show 2 though a supporting route of the same length has 1. The alternative is the least.
 - **Should a lookup forgive more?** "inme" doesn't find the Turkish "İnme", nor "AĞRI" "ağrı". "Crohn's" doesn't find "Crohn’s", nor "MRI" "ＭＲＩ". The answer is then empty. Matching them would need Turkish rules of case for that language alone, and a list of the signs that count as the same.
 - **Is an admin trusted not to approve their own link?** They can make a token for any reviewer, and approve it in that name. So can a person who has two accounts, which is the only way to promote a contributor, and so can anyone who writes to the database directly.
@@ -19,10 +18,14 @@
 4. A link counts as approved only if a reviewer other than its author approved it, and a rejected link is never followed.
 5. What a reviewer approved can't be reworded afterwards.
 6. The same evidence is never counted twice as support.
+7. If approved routes in reach contradict each other about a word, it's never called exact, broader or narrower, unless the answer says that the check was cut short.
+8. A disputed word always comes with two real routes that disagree.
 
 ## Other rules
 
-- A candidate's route is its shortest, except that any approved route comes before one with a pending link, and then any certain route before an uncertain one.
+- A candidate's route is its shortest, except that any approved route comes before one with a pending link, and then any certain route before an uncertain one. If equally good routes disagree, one that drifts is shown.
+- The order in which links were entered never decides whether a word is disputed, even if the check is cut short. It may decide which of the two routes is `route`.
+- Approving a link that contradicts others isn't refused.
 - A route may pass through any language, including the source's and the target's, but never through one sense twice. `to` may be the source's own language, which finds the everyday word for a clinical one.
 - Support is counted up to 10, by taking the shortest remaining route each time. So it can be too low (see above, and `is_support_cut_short` in README.md), but never too high. A route with a pending link doesn't support an approved one.
 - Candidates with the same length and support are ordered approved first, then by less drift, and then oldest first.

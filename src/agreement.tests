@@ -65,6 +65,7 @@ data Translations is Json {
   source: Word,
   searched_links: Int,
   is_support_cut_short: Bool,
+  is_conflict_check_cut_short: Bool,
   total: Int,
   candidates: List<Shown>,
 }
@@ -111,7 +112,8 @@ fn Glossary.ask(self, asked: Word, to: Str, max_links: Int, include_pending: Boo
       json.decode<Translations>(admin().get("/senses/{source.id}/translations?{options}").body)
     expect json.decode<Translations>(by_term.json_at("items.{i}")) == reply
     expect reply.source == source and reply.searched_links == max_links
-    expect reply.total == reply.candidates.size and not reply.is_support_cut_short
+    expect reply.total == reply.candidates.size
+    expect not reply.is_support_cut_short and not reply.is_conflict_check_cut_short
 
     answers = reply.candidates.map(one => {
       route = @trail(source, one.route)

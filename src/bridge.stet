@@ -1,5 +1,5 @@
 // Finds the senses that a source sense can be translated by, and ranks them.
-import ./chain { Chain, Course }
+import ./chain { Chain, Course, Verdict }
 import ./links { Link }
 import ./network { Network, Search, Visit, followed }
 
@@ -7,7 +7,7 @@ pub type Candidate {
   pub readonly route: Chain,
   // More routes that say the same.
   pub readonly corroboration: List<Chain>,
-  // A route that's as good, but has another verdict. The links then contradict each other.
+  // A shortest route that disputes it. The links then contradict each other.
   pub readonly conflict: Chain?,
 }
   claim supports(@corroboration, @route)
@@ -32,11 +32,17 @@ pub spec fn are_independent(a: Chain, b: Chain) -> Bool {
   }
 }
 
-// A translation that's disputed is never called exact.
+// They have different verdicts, and neither is uncertain. A pending link can't cast doubt on a
+// route that's approved.
 pub spec fn disputes(other: Chain, route: Chain) -> Bool {
-  other.steps.size == route.steps.size
-    and other.verdict() != route.verdict()
-    and route.verdict() != :exact
+  other.verdict() != route.verdict()
+    and other.verdict() != :uncertain
+    and route.verdict() != :uncertain
+    and (route.course().is_unapproved or not other.course().is_unapproved)
+}
+
+pub fn Candidate.verdict(self) -> Verdict {
+  if @conflict is none { @route.verdict() } else { :disputed }
 }
 
 pub fn Candidate.length(self) -> Int { @route.steps.size }
@@ -48,6 +54,10 @@ const max_support = 10
 // Every candidate has its own searches for support, and one that fails may try every link. So those
 // of one answer stop after this many steps in all, which take one to three seconds.
 const steps_for_support = 24_000_000
+
+// One search finds all of an answer's conflicts, and it's thorough for this many steps, which
+// take under a second.
+const steps_for_conflicts = 24_000_000
 
 // The route runs from `source` to `target` along at most `max_links` of these links, and never
 // comes to a sense twice.
@@ -83,8 +93,13 @@ pub spec fn are_different_words(found: [Candidate]) -> Bool {
   }
 }
 
-// If support was cut short, the farther candidates may have more than they show.
-pub data Ranking { best_first: List<Candidate>, is_support_cut_short: Bool }
+// If support was cut short, the farther candidates may have more than they show. If the check for
+// conflicts was, a candidate may lack its conflict, or have a longer one than it need.
+pub data Ranking {
+  best_first: List<Candidate>,
+  is_support_cut_short: Bool,
+  is_conflict_check_cut_short: Bool,
+}
 
 // Returns a candidate for each of `targets` that's within `max_links` of `source`.
 pub fn candidates(
@@ -93,7 +108,8 @@ pub fn candidates(
   targets: Set<Int>,
   max_links: Int,
   include_pending: Bool,
-  allowance: Int = steps_for_support,
+  support_allowance: Int = steps_for_support,
+  conflict_allowance: Int = steps_for_conflicts,
 ) -> Ranking {
   claim every one in result.best_first {
     targets.has(one.route.end())
@@ -104,19 +120,18 @@ pub fn candidates(
 
   network = Network(links, include_pending)
   search = network.search(source, max_links, thorough_for: 0, _ => :visit)
-  var arrivals = Map<Int, List<Visit>>(), distances = Map<Int, Int>()
+  arrivals = arrivals_at(targets, search)
+  var distances = Map<Int, Int>()
   for visit in search.visits {
-    invariant every sense, visits in arrivals {
-      targets.has(sense) and arrive_at(search, visits, sense)
-    }
-
-    sense = visit.step.end()
-    if not distances.has(sense) { distances[sense] = visit.length }
-    if targets.has(sense) { arrivals.get_or_insert(sense, []).push(visit) }
+    if not distances.has(visit.step.end()) { distances[visit.step.end()] = visit.length }
   }
 
+  (check, is_conflict_check_cut_short) =
+    check_for_conflicts(network, search, source, max_links, conflict_allowance)
+  rivals = arrivals_at(targets, check)
+
   // The nearest come first, so it's their support that's counted if the steps run out.
-  var found = List<Candidate>(), steps_left = allowance
+  var found = List<Candidate>(), steps_left = support_allowance
   for target, visits in arrivals {
     invariant every one in found {
       targets.has(one.route.end()) and one.is_reached(source, network.links, max_links)
@@ -125,34 +140,91 @@ pub fn candidates(
     invariant every one in found { not _rest.has(one.route.end()) }
     invariant are_different_words(found)
 
-    (route, conflict) = best_routes(search, target, visits)
+    route = best_route(search, target, visits)
+    conflict = if rivals.get(target) is some(others) {
+      first_conflict(route, check, others)
+    } else {
+      none
+    }
+
     corroboration = corroborate(route, network, distances, max_links, edit steps_left)
     found.push(Candidate { route, corroboration, conflict })
   }
 
-  Ranking { best_first: ranked(found), is_support_cut_short: steps_left <= 0 }
+  Ranking {
+    best_first: ranked(found),
+    is_support_cut_short: steps_left <= 0,
+    is_conflict_check_cut_short,
+  }
 }
 
-// Returns the route to show among those that arrive at `target`, and any that's as good but has
-// another verdict.
-fn best_routes(search: Search, target: Int, arrivals: [Visit]) -> (Chain, Chain?) {
-  proved require arrive_at(search, arrivals, target)
-  claim any visit in arrivals { result.0.steps == visit.steps }
-  claim if result.1 is some(other) {
-    any visit in arrivals { other.steps == visit.steps }
+// Returns each target's visits, shortest first.
+fn arrivals_at(targets: Set<Int>, search: Search) -> Map<Int, List<Visit>> {
+  claim every sense, visits in result { targets.has(sense) and arrive_at(search, visits, sense) }
+
+  var arrivals = Map<Int, List<Visit>>()
+  for visit in search.visits {
+    invariant every sense, visits in arrivals {
+      targets.has(sense) and arrive_at(search, visits, sense)
+    }
+
+    sense = visit.step.end()
+    if targets.has(sense) { arrivals.get_or_insert(sense, []).push(visit) }
   }
 
-  claim if result.1 is some(other) { disputes(other, result.0) }
+  arrivals
+}
+
+// Returns the route to show among those that arrive at `target`.
+fn best_route(search: Search, target: Int, arrivals: [Visit]) -> Chain {
+  proved require arrive_at(search, arrivals, target)
+  claim any visit in arrivals { result.steps == visit.steps }
 
   // If equally good routes disagree, the one that admits to drift is the safer one to show.
   best_first = arrivals.sorted_by(visit => (weakness(visit), not visit.course.has_drifted()))
-  best = best_first[0]
-  route = search.chain_to(best)
-  rival = best_first.first_where(other => {
-    weakness(other) == weakness(best) and other.course != best.course
-  }) else return (route, none)
+  search.chain_to(best_first[0])
+}
 
-  (route, search.chain_to(rival))
+// Returns a search that has a shortest chain to each sense for each certain verdict, and whether it
+// was cut short. The `first` search usually does. The order of entry can't decide what's found,
+// even if the steps run out.
+fn check_for_conflicts(
+  network: Network,
+  first: Search,
+  source: Int,
+  max_links: Int,
+  allowance: Int,
+) -> (Search, Bool) {
+  proved require every visit in first.visits { network.has_chain(source, max_links, visit.steps) }
+  claim every visit in result.0.visits { network.has_chain(source, max_links, visit.steps) }
+
+  if not network.drifts_to_an_equal(first, max_links) { return (first, false) }
+  search = network.in_order_of_senses()
+    .search(source, max_links, thorough_for: allowance, visit => {
+      if visit.course.is_certain() { :visit } else { :skip }
+    })
+
+  is_cut_short = search.steps_tried >= allowance
+  (search, is_cut_short)
+}
+
+fn first_conflict(route: Chain, search: Search, arrivals: [Visit]) -> Chain? {
+  proved require arrive_at(search, arrivals, route.end())
+  claim if result is some(other) {
+    any visit in arrivals { other.steps == visit.steps }
+  }
+
+  claim if result is some(other) { disputes(other, route) }
+
+  shown = route.course()
+  if not shown.is_certain() { return none }
+  rival = try arrivals.first_where(other => {
+    other.course.is_certain()
+      and other.course.verdict() != shown.verdict()
+      and (shown.is_unapproved or not other.course.is_unapproved)
+  })
+
+  search.chain_to(rival)
 }
 
 spec fn arrive_at(search: Search, visits: [Visit], target: Int) -> Bool {
@@ -162,7 +234,7 @@ spec fn arrive_at(search: Search, visits: [Visit], target: Int) -> Bool {
 // Approved links count first, so that a pending one can't change what they say. An uncertain route
 // says nothing about how two senses compare, so any other route is better, however long.
 fn weakness(visit: Visit) -> (Bool, Bool, Int) {
-  (visit.course.is_unapproved, visit.course.verdict() == :uncertain, visit.length)
+  (visit.course.is_unapproved, not visit.course.is_certain(), visit.length)
 }
 
 // Takes the shortest route that agrees with `route` and avoids those taken so far, until there's

@@ -160,8 +160,10 @@ fn Chain.trail(self) -> Trail {
 
 fn compare_with_model(given: [Link], max_links: Int) {
   targets: List<Int> = [0, 3, 4, 5]
-  answers = candidates(given, 0, Set.of(targets), max_links, true).best_first.map(one => Answer {
-    verdict: one.route.verdict().name,
+  ranking = candidates(given, 0, Set.of(targets), max_links, true)
+  expect not ranking.is_support_cut_short and not ranking.is_conflict_check_cut_short
+  answers = ranking.best_first.map(one => Answer {
+    verdict: one.verdict().name,
     route: one.route.trail(),
     supporting: one.corroboration.map(other => other.trail()),
     conflict: one.conflict.map(other => other.trail()),
@@ -247,6 +249,45 @@ test "running out of steps only loses support, and the answer says so" (seed: u3
 
 test "the nearest candidate's support is counted first" {
   given = parse_links("0=1 0=2 1=8 2=8 0=9 1=9")
-  cut = candidates(given, 0, Set.of([8, 9]), 2, true, allowance: 1)
+  cut = candidates(given, 0, Set.of([8, 9]), 2, true, support_allowance: 1)
   expect cut.best_first.map(one => (one.route.end(), one.support())) == [(9, 2), (8, 1)]
+}
+
+fn Ranking.disputed(self) -> List<Int> {
+  @best_first.filter(one => one.verdict() == :disputed).map(one => one.route.end()).sorted()
+}
+
+test "a check that's cut short only misses conflicts, says so, and ignores the order of entry" (
+  seed: u32,
+) {
+  var rng = random.new(seed)
+  (given, targets) = (winding(edit rng), Set.of([1, 2, 3, 4, 5, 6, 7, 8]))
+  var shuffled = copy given
+  rng.shuffle(edit shuffled)
+  whole = candidates(given, 0, targets, 8, true)
+
+  for allowance in 0..3000 by 113 {
+    part = candidates(given, 0, targets, 8, true, conflict_allowance: allowance)
+    expect part.is_conflict_check_cut_short or part == whole
+    expect part.disputed().all(sense => whole.disputed().has(sense))
+    expect part.best_first.map(one => (copy one.route, copy one.corroboration))
+      == whole.best_first.map(one => (copy one.route, copy one.corroboration))
+
+    other = candidates(shuffled, 0, targets, 8, true, conflict_allowance: allowance)
+    expect other.disputed() == part.disputed()
+    expect other.is_conflict_check_cut_short == part.is_conflict_check_cut_short
+  }
+}
+
+test "links that don't contradict each other need no steps to check" (seed: u32) {
+  var rng = random.new(seed)
+  breadth = List.filled_by(9, _ => rng.below(3))
+  given = winding(edit rng).map(link => {
+    (from, to) = (breadth[link.from_id], breadth[link.to_id])
+    relation: Relation = if from == to { :equal } else if from < to { :broader } else { :narrower }
+    Link { ..link, relation }
+  })
+
+  ranking = candidates(given, 0, Set.of([1, 2, 3, 4, 5, 6, 7, 8]), 8, true, conflict_allowance: 0)
+  expect ranking.disputed().is_empty() and not ranking.is_conflict_check_cut_short
 }

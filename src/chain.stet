@@ -46,6 +46,7 @@ pub fn Course.after(self, step: Step) -> Course {
 }
 
 pub fn Course.has_drifted(self) -> Bool { @has_widened or @has_narrowed }
+pub fn Course.is_certain(self) -> Bool { not (@has_widened and @has_narrowed) }
 
 // Returns true if more steps could turn this course into `goal`.
 pub fn Course.can_become(self, goal: Course) -> Bool {
@@ -55,8 +56,8 @@ pub fn Course.can_become(self, goal: Course) -> Bool {
 }
 
 // What the last sense of a chain is, compared with the first. It's `unconfirmed` if it would be
-// exact once its links were approved.
-pub type Verdict = exact | unconfirmed | broader | narrower | uncertain
+// exact once its links were approved. Only a word is ever `disputed`, when its chains disagree.
+pub type Verdict = exact | unconfirmed | broader | narrower | uncertain | disputed
 pub Verdict is Json
 
 table verdict_of(has_widened: Bool, has_narrowed: Bool, is_unapproved: Bool) -> Verdict {

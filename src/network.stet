@@ -39,6 +39,15 @@ pub fn Network.new(links: [Link], include_pending: Bool) -> Network {
   Network { steps_from, links: proof_only(kept) }
 }
 
+// The same links, which a search follows in an order that doesn't depend on when they were entered.
+pub fn Network.in_order_of_senses(self) -> Network {
+  claim result.links == @links
+
+  var steps_from = Map<Int, List<Step>>()
+  for sense, steps in @steps_from { steps_from[sense] = steps.sorted_by(step => step.end()) }
+  Network { steps_from, links: @links }
+}
+
 pub fn Network.link_count(self, sense: Int) -> Int { @steps_from.get(sense)?.size else 0 }
 
 // The end of a chain. `previous` is the position of the visit that `step` left from, which is none
@@ -140,6 +149,23 @@ pub fn Network.search(
   }
 
   search
+}
+
+// Returns true if a chain can widen or narrow, and come to a sense that's equal to the search's
+// start. That takes links that contradict each other. Otherwise a search that skipped nothing has
+// found every certain verdict, without being thorough.
+pub fn Network.drifts_to_an_equal(self, search: Search, max_links: Int) -> Bool {
+  var equals = Set<Int>()
+  for visit in search.visits {
+    if not visit.course.has_drifted() { equals.add(visit.step.end()) }
+  }
+
+  search.visits.any(visit => {
+    visit.length < max_links and @steps_from[visit.step.end()].any(step => {
+      course = visit.course.after(step)
+      course.has_drifted() and course.is_certain() and equals.has(step.end())
+    })
+  })
 }
 
 // The steps leave from `start`, and follow at most `max_links` of this network's links.

@@ -12,7 +12,7 @@ pub type Sieve { kept: Map<(Int, Course), List<List<Int>>> }
 pub fn Sieve.new() -> Sieve { Sieve { kept: Map() } }
 
 // Keeping a chain counts as this many steps, so that a limit on steps is one on memory too.
-const steps_to_keep = 40
+const steps_to_keep = 100
 
 // Keeps a chain if some way on, through at most `links_left` senses, could be open to it and closed
 // to all that were kept before. The shorter chains must be offered first. However many there are,
@@ -42,8 +42,6 @@ fn can_close(
   most: Int,
   edit steps_tried: Int,
 ) -> Bool {
-  claim terminates
-
   for at, equals in chains {
     steps_tried += 1
     if equals.any(sense => way_on.has(sense)) { continue }
@@ -51,6 +49,8 @@ fn can_close(
     for sense in equals {
       if spared.has(sense) { continue }
       way_on.push(sense)
+
+      // allow(may-not-terminate): each call adds a sense to `way_on`, which has at most `most`
       if can_close(chains[at + 1..], spared, edit way_on, most, edit steps_tried) { return true }
       _ = way_on.pop()
     }

@@ -42,18 +42,19 @@ pub fn senses_named(candidate: Candidate) -> List<Int> {
 pub fn of(candidate: Candidate, known: Known) -> Suggestion {
   // These are about the steps that are shown, so a reader can check the verdict against them.
   claim (result.verdict == :exact)
-    == every step in result.route.steps { step.meaning == :keeps and step.status == :approved }
+    == (result.conflicting_route is none
+      and every step in result.route.steps { step.meaning == :keeps and step.status == :approved })
   claim (result.verdict == :uncertain)
     == (result.route.steps.any(step => step.meaning == :widens)
       and result.route.steps.any(step => step.meaning == :narrows))
-  claim result.verdict == candidate.route.verdict() and result.drift == candidate.route.drift()
+  claim result.verdict == candidate.verdict() and result.drift == candidate.route.drift()
   claim result.is_judged_fairly()
   claim result.is_supported_fairly()
   claim result.shows(candidate)
 
   shown = Suggestion {
     sense: known.look_up(candidate.route.end()),
-    verdict: candidate.route.verdict(),
+    verdict: candidate.verdict(),
     drift: candidate.route.drift(),
     length: candidate.length(),
     support: candidate.support(),

@@ -29,6 +29,8 @@ data Translations is Json {
   searched_links: Int,
   // If this is true, there was too much to count, and `support` and the order may be off.
   is_support_cut_short: Bool,
+  // If this is true, there was too much to check, and a word may be disputed without saying so.
+  is_conflict_check_cut_short: Bool,
   total: Int,
   candidates: List<Suggestion>,
 }
@@ -89,13 +91,13 @@ fn translate(
   }
 
   nearby = db.snapshot(tx => neighborhood.load(edit tx, reader, wanted))
-  (total, is_support_cut_short, shown) = request.compute(() => {
+  (total, is_support_cut_short, is_conflict_check_cut_short, shown) = request.compute(() => {
     ranking = bridge.candidates(
       nearby.links, wanted.source, nearby.targets, nearby.depth, wanted.include_pending,
     )
     all = ranking.best_first
     page = all[min(window.offset, all.size)..].first_items(window.limit)
-    (all.size, ranking.is_support_cut_short, copy page)
+    (all.size, ranking.is_support_cut_short, ranking.is_conflict_check_cut_short, copy page)
   })
 
   ids = shown.flat_map(candidate => suggestion.senses_named(candidate))
@@ -109,7 +111,14 @@ fn translate(
     suggestion.follows_as_shown(one, shown[i], wanted.source, followed, nearby.depth)
   }
 
-  Translations { source, searched_links: nearby.depth, is_support_cut_short, total, candidates }
+  Translations {
+    source,
+    searched_links: nearby.depth,
+    is_support_cut_short,
+    is_conflict_check_cut_short,
+    total,
+    candidates,
+  }
 }
 
 // Every suggestion is one of the wanted senses, and all its routes follow links that were loaded

@@ -153,7 +153,8 @@ test "links that contradict each other are both shown" {
     (english, french) = (sense("en", "hand"), sense("fr", "main"))
     _ = (approved(source, "equal", english), approved(english, "equal", target))
     _ = (approved(source, "equal", french), approved(french, "broader", target))
-    expect answers(source, "to=ru") == ["рука broader"]
+    expect answers(source, "to=ru") == ["рука disputed"]
+    expect ask(source, "to=ru").text_at("candidates.0.route.verdict") == "broader"
     expect ask(source, "to=ru").text_at("candidates.0.conflicting_route.steps.0.to.term") == "hand"
   })
 }

@@ -87,6 +87,7 @@ def translate(name, source, query, may_be_cut_short=False):
     assert seconds < MOST_SECONDS, f"{name} took {seconds:.0f} s"
     reply = json.loads(body)
     assert may_be_cut_short or not reply["is_support_cut_short"], name
+    assert may_be_cut_short or not reply["is_conflict_check_cut_short"], name
     return reply
 
 

@@ -23,6 +23,18 @@ def ordinary(concepts):
     return rows[500][5]
 
 
+def contradict(source):
+    """Adds a word that's equal to the source, and also broader by a route of four links."""
+    word, wider, a, c = sense("am"), sense("en"), sense("en"), sense("en")
+    link(source, word)
+    link(word, wider, "broader")
+    link(source, a)
+    link(a, wider, "broader")
+    link(wider, c)
+    link(c, word)
+    return source
+
+
 def star(leaves):
     hub = sense("en")
     for _ in range(leaves):
@@ -100,6 +112,8 @@ def check():
     # A second link from the source means that each candidate's search does have to be made.
     teased = maze(140, 500)
     link(teased, sense("en"))
+    # Contradictions near a source don't make a tangle of all that lies beyond them.
+    mistaken, mistaken_hub = contradict(common + 40_000), contradict(star(CAPACITY - 6))
     save()
 
     reply = translate("ordinary", common, "to=ti")
@@ -107,6 +121,10 @@ def check():
     assert (best["sense"]["term"], best["verdict"], best["support"]) == ("term 500", "exact", 2)
     assert reply["searched_links"] == 4
     assert translate("ordinary, eight links", common, "to=ti&max_links=8")["total"] > reply["total"]
+
+    for name, source in [("ordinary", mistaken), ("hub", mistaken_hub)]:
+        [word] = translate(f"{name}, with a contradiction", source, "to=am&max_links=8")["candidates"]
+        assert (word["verdict"], len(word["conflicting_route"]["steps"])) == ("disputed", 4)
 
     reply = translate("as many links as fit", full, "to=fr&max_links=8")
     assert (reply["total"], reply["searched_links"]) == (CAPACITY, 8)

@@ -29,20 +29,24 @@ spec fn RouteStep.shows(self, link: Link, from: Int) -> Bool {
   }
 }
 
-// Each route's verdict fits its own steps, and the suggestion's figures fit its routes.
+// Each route's verdict fits its own steps, and the suggestion's figures fit its routes. A word is
+// disputed just if it's shown with two routes that disagree.
 pub spec fn Suggestion.is_judged_fairly(self) -> Bool {
   @route.fits_verdict()
-    and @verdict == @route.verdict
     and @length == @route.steps.size
     and @drift == @route.steps.count(step => step.meaning != :keeps)
     and if @conflicting_route is some(other) {
-      other.fits_verdict()
-        and other.verdict != @verdict
-        and other.steps.size == @length
-        and @verdict != :exact
+      @verdict == :disputed and other.fits_verdict() and other.disputes(@route)
     } else {
-      true
+      @verdict == @route.verdict
     }
+}
+
+spec fn Route.disputes(self, shown: Route) -> Bool {
+  @verdict != shown.verdict
+    and @verdict != :uncertain
+    and shown.verdict != :uncertain
+    and (@is_approved() or not shown.is_approved())
 }
 
 spec fn Route.fits_verdict(self) -> Bool {
@@ -54,6 +58,7 @@ spec fn Route.fits_verdict(self) -> Bool {
     :broader => widens and not narrows
     :narrower => narrows and not widens
     :uncertain => widens and narrows
+    :disputed => false
   }
 }
 
@@ -65,7 +70,7 @@ spec fn Route.is_approved(self) -> Bool {
 pub spec fn Suggestion.is_supported_fairly(self) -> Bool {
   @support == 1 + @supporting_routes.size and every j, other in @supporting_routes {
     other.fits_verdict()
-      and other.verdict == @verdict
+      and other.verdict == @route.verdict
       and other.is_approved() == @route.is_approved()
       and share_nothing(@route, other)
       and every i in 0..j { share_nothing(@supporting_routes[i], other) }
