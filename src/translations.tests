@@ -293,3 +293,20 @@ test "an uncertain route disputes nothing, and a pending one only disputes anoth
     expect verdict(reply) == "disputed" and route(reply) == "s=t unconfirmed"
   })
 }
+
+test "short uncertain words don't push an exact one off the page" {
+  is_reversed = each(false, true)
+  with_server(() => {
+    diseases = List.filled_by(24, i => "c>u{i + 1}").join(" ")
+    entered = enter("s=a a=b b=t s<c {diseases}", is_reversed)
+    reply = admin().get("/translations?from=uk&term=s&to=so")
+    shown = List.filled_by(reply.int_at("items.0.candidates.size"), i => {
+      path = "items.0.candidates.{i}"
+      "{reply.text_at("{path}.verdict")} {reply.int_at("{path}.length")}"
+    })
+
+    expect reply.int_at("items.0.total") == 25
+    expect shown == List<Text>.filled_by(20, i => if i == 0 { "exact 3" } else { "uncertain 2" })
+    expect answers(entered.senses["s"], "to=so&limit=1") == ["t exact"]
+  })
+}
