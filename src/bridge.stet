@@ -93,6 +93,14 @@ pub spec fn are_different_words(found: [Candidate]) -> Bool {
   }
 }
 
+pub spec fn has_uncertain_last(found: [Candidate]) -> Bool {
+  every j, later in found {
+    every i in 0..j {
+      found[i].verdict() != :uncertain or later.verdict() == :uncertain
+    }
+  }
+}
+
 // If support was cut short, the farther candidates may have more than they show. If the check for
 // conflicts was, a candidate may lack its conflict, or have a longer one than it need.
 pub data Ranking {
@@ -117,6 +125,7 @@ pub fn candidates(
   }
 
   claim are_different_words(result.best_first)
+  claim has_uncertain_last(result.best_first)
 
   network = Network(links, include_pending)
   search = network.search(source, max_links, thorough_for: 0, _ => :visit)

@@ -85,7 +85,7 @@ pub fn expect_right(answers: [Answer], given: [Link], question: Question) {
   expect answers.map(one => last_of(one.route.senses)).sorted()
     == question.targets.filter(target => paths.any(path => last_of(path.senses) == target)).sorted()
 
-  var ranks = List<(Int, Int, Int, Int, Int)>()
+  var ranks = List<(Bool, Int, Int, Int, Int, Int)>()
   for one in answers {
     target = last_of(one.route.senses)
     arriving = paths.filter(path => last_of(path.senses) == target)
@@ -128,7 +128,8 @@ pub fn expect_right(answers: [Answer], given: [Link], question: Question) {
         and unused.any(path => path.drift() == 0 and path.senses.size < missed.senses.size)
     })
 
-    ranks.push((one.route.links.size, -counted.size, pending, one.route.drift, target))
+    is_uncertain = one.verdict == "uncertain"
+    ranks.push((is_uncertain, one.route.links.size, -counted.size, pending, one.route.drift, target))
   }
 
   expect ranks == ranks.sorted()

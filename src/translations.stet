@@ -83,6 +83,15 @@ fn translate(
     }
   }
 
+  // An uncertain word is never shown above one that isn't.
+  claim if succeeds {
+    every j, later in result.candidates {
+      every i in 0..j {
+        result.candidates[i].verdict != :uncertain or later.verdict == :uncertain
+      }
+    }
+  }
+
   wanted = neighborhood.Wanted {
     source: source.id.value,
     language: options.to.lower_ascii(),
