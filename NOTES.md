@@ -2,7 +2,6 @@
 
 ## Open questions
 
-- **Should a short, drifted candidate rank above a longer, exact one?** The spec ranks "by length and independent support", so it does. The verdict only breaks ties. So where a wider word has 20 narrower ones, `GET /translations` can show only those, all uncertain, and leave out an exact word that's three links away. The alternative is to rank uncertain words last.
 - **What makes support independent?** Here, routes are independent if they share no link and no sense between their ends. They may still share a language or a contributor.
 - **Is it acceptable to miss some support?** The shortest route is taken first, and may block two others. With equal links s–a, s–b, a–c, a–d, b–c, c–t and d–t, entered in that order, t has support 1, and without a–c it has 2. On random glossaries that hit 3 of the 600 words that had several routes. Also, if a word is shown as broader or narrower, and a route of equals also leads to it, a longer agreeing route that crosses that one may go uncounted. An exact count would make the search far slower, so the count stays low there.
 - **May a link that awaits review be followed?** Only if the caller asks for that, and the result is never exact.
@@ -20,6 +19,7 @@
 6. The same evidence is never counted twice as support.
 7. If approved routes in reach contradict each other about a word, it's never called exact, broader or narrower, unless the answer says that the check was cut short.
 8. A disputed word always comes with two real routes that disagree.
+9. An uncertain word never ranks above one that isn't.
 
 ## Other rules
 

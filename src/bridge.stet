@@ -357,18 +357,22 @@ fn Evidence.add(edit self, route: Chain) {
   }
 }
 
-// Ties go to the approved route, then to the one that drifts less, and then to the older sense.
+// Uncertain words come last, however short their routes. Ties go to the approved route, then to the
+// one that drifts less, and then to the older sense.
 fn ranked(found: [Candidate]) -> List<Candidate> {
   claim is_permutation(result, found)
   claim if are_different_words(found) { are_different_words(result) }
+  claim has_uncertain_last(result)
   claim every i in 1..result.size {
-    result[i - 1].length() < result[i].length()
+    (result[i - 1].verdict() != :uncertain and result[i].verdict() == :uncertain)
+      or result[i - 1].length() < result[i].length()
       or (result[i - 1].length() == result[i].length()
         and result[i - 1].support() >= result[i].support())
   }
 
   found.sorted_by(one => {
     (
+      one.verdict() == :uncertain,
       one.length(),
       -one.support(),
       one.route.course().is_unapproved,

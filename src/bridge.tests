@@ -128,6 +128,13 @@ test "candidates rank by length, then by support, and then by drift" {
   expect found.map(one => one.route.end()) == [8, 7, 6, 5]
 }
 
+test "uncertain candidates come last, and a disputed one isn't among them" {
+  given = parse_links("0<1 1>5 5=4 0=2 2=3 3=6 0=7 0=8 8<7")
+  found = candidates(given, 0, Set.of([4, 5, 6, 7]), 4, true).best_first
+  expect found.map(one => "{one.route.end()} {one.verdict().name}")
+    == ["7 disputed", "6 exact", "5 uncertain", "4 uncertain"]
+}
+
 // ## Against the plain model
 
 type Node = Int where 0 <= it <= 5
