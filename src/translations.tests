@@ -310,3 +310,15 @@ test "short uncertain words don't push an exact one off the page" {
     expect answers(entered.senses["s"], "to=so&limit=1") == ["t exact"]
   })
 }
+
+test "support is counted though a route of equals crosses it" {
+  is_reversed = each(false, true)
+  with_server(() => {
+    reply = enter("s<t t=a a>b b=c c=a a=s t=d d>b", is_reversed).ask("max_links=5")
+    expect verdict(reply) == "disputed" and reply.int_at("candidates.0.support") == 2
+    expect route(reply) == "s<t broader" and conflict(reply) == "s=a=t exact"
+    expect route(reply, "supporting_routes.0") == "s=a=c=b<d=t broader"
+    expect reply.json_at("is_support_cut_short") == "false"
+    expect reply.json_at("is_conflict_check_cut_short") == "false"
+  })
+}
