@@ -185,10 +185,8 @@ fn compare_with_model(given: [Link], max_links: Int) {
 }
 
 // 0=1=3=2<4=5 agrees with 0<5, but the search back from 5 first comes to 2 by way of 1.
-test "support that's tangled with a contradicting route of equals may go uncounted" {
-  given = parse_links("0<5 5=1 1>2 2=3 3=1 1=0 5=4 4>2")
-  compare_with_model(given, 5)
-  expect candidates(given, 0, Set.of([5]), 5, true).best_first[0].support() == 1
+test "support that's tangled with a contradicting route of equals is counted" {
+  compare_with_model(parse_links("0<5 5=1 1>2 2=3 3=1 1=0 5=4 4>2"), 5)
 }
 
 test "the search agrees with the model" (drawn: List<Drawn>, max_links: MaxLinks) {

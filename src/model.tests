@@ -121,12 +121,14 @@ pub fn expect_right(answers: [Answer], given: [Link], question: Question) {
     expect counted.all(each_route => is_among(each_route, agreeing))
     expect counted.all(a => counted.count(b => overlap(a.senses, b.senses)) == 1)
 
-    // A route that drifts may be missed if a shorter one of equals contradicts it (NOTES.md).
-    unused = arriving.filter(path => not counted.any(a => overlap(a.senses, path.senses)))
-    expect unused.filter(path => agreeing.has(path)).all(missed => {
-      missed.drift() > 0
-        and unused.any(path => path.drift() == 0 and path.senses.size < missed.senses.size)
-    })
+    // Each is a shortest of those that were left, and counting only stops early at ten.
+    var left = agreeing.filter(path => not overlap(one.route.senses, path.senses))
+    for other in one.supporting {
+      expect is_among(other, shortest(left))
+      left.retain(path => not overlap(other.senses, path.senses))
+    }
+
+    expect left.is_empty() or counted.size == 10
 
     is_uncertain = one.verdict == "uncertain"
     ranks.push((is_uncertain, one.route.links.size, -counted.size, pending, one.route.drift, target))
