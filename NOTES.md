@@ -3,7 +3,6 @@
 ## Open questions
 
 - **What makes support independent?** Here, routes are independent if they share no link and no sense between their ends. They may still share a language or a contributor.
-- **Is it acceptable to miss some support?** The shortest route is taken first, and may block two others. With equal links s–a, s–b, a–c, a–d, b–c, c–t and d–t, entered in that order, t has support 1, and without a–c it has 2. On random glossaries that hit 3 of the 600 words that had several routes. Also, if a word is shown as broader or narrower, and a route of equals also leads to it, a longer agreeing route that crosses that one may go uncounted. An exact count would make the search far slower, so the count stays low there.
 - **May a link that awaits review be followed?** Only if the caller asks for that, and the result is never exact.
 - **Which of two equally good routes gives `drift`?** The one that's found first, so a word can show 2 though a supporting route of the same length has 1. The alternative is the least.
 - **Should a lookup forgive more?** "inme" doesn't find the Turkish "İnme", nor "AĞRI" "ağrı". "Crohn's" doesn't find "Crohn’s", nor "MRI" "ＭＲＩ". The answer is then empty. Matching them would need Turkish rules of case for that language alone, and a list of the signs that count as the same.
@@ -27,7 +26,7 @@
 - The order in which links were entered never decides whether a word is disputed, even if the check is cut short. It may decide which of the two routes is `route`.
 - Approving a link that contradicts others isn't refused.
 - A route may pass through any language, including the source's and the target's, but never through one sense twice. `to` may be the source's own language, which finds the everyday word for a clinical one.
-- Support is counted up to 10, by taking the shortest remaining route each time. So it can be too low (see above, and `is_support_cut_short` in README.md), but never too high. A route with a pending link doesn't support an approved one.
+- Support takes the shortest remaining route each time, though another choice might count more. Counting stops only at 10, or when no agreeing route is left that's independent of those counted, or where `is_support_cut_short` says so. A route with a pending link doesn't support an approved one.
 - Candidates with the same length and support are ordered approved first, then by less drift, and then oldest first.
 - `GET /translations` gives five senses to a page, and the first 20 candidates of each.
 - Two senses have at most one pending or approved link between them. To correct it, reject or withdraw it, and propose another.

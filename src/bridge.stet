@@ -282,8 +282,7 @@ fn corroborate(
   found
 }
 
-// It searches back from the candidate, so that `distances` from the source can rule out a sense
-// that's too far away to be on such a route.
+// Returns a shortest route that agrees with `route` and avoids what's `used`.
 fn fresh_route(
   route: Chain,
   used: Evidence,
@@ -299,16 +298,46 @@ fn fresh_route(
   claim if result is some(other) { other.course() == route.course() }
   claim if result is some(other) { used.is_avoided_by(other) }
 
+  // A quick search can only miss a route that drifts if a shorter one of equals crosses it.
+  first =
+    try search_back(route, used, network, distances, max_links, is_thorough: false, edit steps_left)
+  if first.course() == route.course() { return first }
+
+  other =
+    try search_back(route, used, network, distances, max_links, is_thorough: true, edit steps_left)
+  if steps_left > 0 { other } else { none }
+}
+
+// It searches back from the candidate, so that `distances` from the source can rule out a sense
+// that's too far away to be on such a route. A quick search also stops at one that drifts less.
+fn search_back(
+  route: Chain,
+  used: Evidence,
+  network: Network,
+  distances: Map<Int, Int>,
+  max_links: Int,
+  is_thorough: Bool,
+  edit steps_left: Int,
+) -> Chain? {
+  claim if result is some(other) {
+    is_route(other, route.start(), route.end(), network.links, max_links)
+  }
+
+  claim if result is some(other) and is_thorough { other.course() == route.course() }
+  claim if result is some(other) { used.is_avoided_by(other) }
+
   (source, course_back) = (route.start(), route.reversed().course())
-  search = network.search(route.end(), max_links, thorough_for: 0, visit => {
+  thorough_for = if is_thorough { steps_left } else { 0 }
+  search = network.search(route.end(), max_links, thorough_for, visit => {
     sense = visit.step.end()
     if used.links.has(visit.step.link.id) or used.senses.has(sense) { return :skip }
+    if not visit.course.can_become(course_back) { return :skip }
     if sense == source {
-      return if visit.course == course_back { :visit_and_stop } else { :skip }
+      return if visit.course == course_back or not is_thorough { :visit_and_stop } else { :skip }
     }
 
     is_in_reach = distances.get(sense) is some(left) and visit.length + left <= max_links
-    if is_in_reach and visit.course.can_become(course_back) { :visit } else { :skip }
+    if is_in_reach { :visit } else { :skip }
   })
 
   steps_left -= search.steps_tried
@@ -323,7 +352,7 @@ fn fresh_route(
     not used.links.has(step.link.id) and not used.senses.has(step.end())
   }
 
-  prove back.course() == course_back
+  prove not is_thorough or back.course() == course_back
   back.reversed()
 }
 

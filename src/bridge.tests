@@ -234,12 +234,18 @@ test "the search agrees with the model on long and winding routes" {
 
 test "running out of steps only loses support, and the answer says so" (seed: u32) {
   var rng = random.new(seed)
-  (given, targets) = (crowded(edit rng), Set.of([3, 4, 5]))
-  whole = candidates(given, 0, targets, 4, true)
+  (given, max_links) = if each(false, true) {
+    (winding(edit rng), 8)
+  } else {
+    (crowded(edit rng), 4)
+  }
+
+  targets = Set.of([3, 4, 5])
+  whole = candidates(given, 0, targets, max_links, true)
   expect not whole.is_support_cut_short
 
-  for allowance in 0..100 by 3 {
-    part = candidates(given, 0, targets, 4, true, allowance)
+  for allowance in 0..600 by 3 {
+    part = candidates(given, 0, targets, max_links, true, allowance)
     expect part.is_support_cut_short or part == whole
     expect part.best_first.size == whole.best_first.size
     for one in part.best_first {
