@@ -201,3 +201,29 @@ test "an upgrade gives each stored term the key that it's now looked up by" {
       == terms.map(term => text.lookup_key(term))
   })
 }
+
+test "a stored term is found by ordinary typing after an upgrade, and shown as it was entered" {
+  test_db.run(server.main, Migrations.steps[..25], autostart: false, () => {
+    terms: List<Text> = ["Crohn’s disease", "м'яз", "ＭＲＩ", "İnme", "ağrı", "HIV", "fièvre"]
+    old_keys = terms.map(term => unicode.name_key(term))
+    expect outcome("""
+      insert into sense (language, term, term_key, definition, register, author_id)
+      select 'tr', term, term_key, 'x', 'clinical', 1
+      from unnest({terms}::text[], {old_keys}::text[]) as given (term, term_key)
+      """)
+      == "done"
+
+    start_server()
+    for i, typed in ["crohn's disease", "м\u{2bc}яз", "mri", "inme", "AĞRI", "hiv"] {
+      term = typed.percent_encode()
+      (senses, translations) =
+        (admin().get("/senses?term={term}"), admin().get("/translations?from=tr&to=en&term={term}"))
+      expect senses.int_at("items.size") == 1 and senses.text_at("items.0.term") == terms[i]
+      expect translations.text_at("items.0.source.term") == terms[i]
+    }
+
+    for typed in ["agri", "fievre"] {
+      expect admin().get("/senses?term={typed}").int_at("items.size") == 0
+    }
+  })
+}
