@@ -187,7 +187,10 @@ test "an upgrade ends a stored token of the first admin's, and no other" {
 test "an upgrade gives each stored term the key that it's now looked up by" {
   test_db.run(server.main, Migrations.steps[..22], autostart: false, () => {
     marks = ["Default_Ignorable_Code_Point", "Z", "P"].flat_map(kind => scene.chars_that_are(kind))
+    signs = ["Script=Latin", "Lm", "Mn"].flat_map(kind => scene.chars_that_are(kind))
+      + List.filled_by(0x100, i => Char(u32(0xff00 + i)))
     terms = marks.map(c => "{c} CO{c}\u{302}te{c}{c}x {c}")
+      + signs.map(c => "{c} {c}\u{301} {c}\u{307} İ{c} ı{c}\u{307}")
     old_keys = terms.map(term => unicode.name_key(term))
     expect outcome("""
       insert into sense (language, term, term_key, definition, register, author_id)

@@ -59,6 +59,13 @@ test "a term that was pasted with a direction mark is found by typing it" {
 const unseen: List<Char> = scene.chars_that_are("Default_Ignorable_Code_Point")
 const spaces: List<Char> = scene.chars_that_are("Zs")
 
+// One of the signs that count as `c`, which isn't a space.
+fn retyped(edit rng: random.Rng, c: Char) -> Char {
+  alike = ["'‘’\u{2bc}＇", "iIıİｉＩ"].first_where(signs => signs.char_list().has(c))
+  if alike is some(signs) { return signs.char_list()[rng.below(signs.char_count())] }
+  if c is '!'..='~' and rng.below(2) == 0 { Char(u32(Int(c) - Int('!') + Int('！'))) } else { c }
+}
+
 // The same words to a reader, as they might be pasted from another document.
 fn disguised(edit rng: random.Rng, term: Str) -> Text {
   var pasted = ""
@@ -68,7 +75,7 @@ fn disguised(edit rng: random.Rng, term: Str) -> Text {
       pasted.push_char(unseen[rng.below([100, unseen.size][rng.below(2)])])
     }
 
-    if c != ' ' { pasted.push_char(c) }
+    if c != ' ' { pasted.push_char(retyped(edit rng, c)) }
     if c == ' ' {
       for _ in 0..1 + rng.below(2) { pasted.push_char(spaces[rng.below(spaces.size)]) }
     }
@@ -80,7 +87,10 @@ fn disguised(edit rng: random.Rng, term: Str) -> Text {
 test "a term is found by whatever reads the same, and by nothing else" (seed: u32) {
   with_server(() => {
     var rng = random.new(seed)
-    terms = ["حمى", "לחץ דם", "sốt", "sot", "heart burn", "heartburn", "発熱"]
+    terms = [
+      "حمى", "לחץ דם", "sốt", "sot", "heart burn", "heartburn", "発熱", "м'яз", "мяз", "ağrı",
+      "agri", "vị", "vi", "ví", "żyła", "zyła", "H1N1 (A/~!)",
+    ]
     ids = terms.map(term => enter_sense(admin(), "mul", disguised(edit rng, term)))
     for i, term in terms {
       for typed in [copy term, disguised(edit rng, term)] {
