@@ -5,7 +5,6 @@
 - **What makes support independent?** Here, routes are independent if they share no link and no sense between their ends. They may still share a language or a contributor.
 - **May a link that awaits review be followed?** Only if the caller asks for that, and the result is never exact.
 - **Which of two equally good routes gives `drift`?** The one that's found first, so a word can show 2 though a supporting route of the same length has 1. The alternative is the least.
-- **Should a lookup forgive more?** "inme" doesn't find the Turkish "İnme", nor "AĞRI" "ağrı". "Crohn's" doesn't find "Crohn’s", nor "MRI" "ＭＲＩ". The answer is then empty. Matching them would need Turkish rules of case for that language alone, and a list of the signs that count as the same.
 - **Is an admin trusted not to approve their own link?** They can make a token for any reviewer, and approve it in that name. So can a person who has two accounts, which is the only way to promote a contributor, and so can anyone who writes to the database directly.
 
 ## Rules that must always hold
@@ -31,7 +30,7 @@
 - `GET /translations` gives five senses to a page, and the first 20 candidates of each.
 - Two senses have at most one pending or approved link between them. To correct it, reject or withdraw it, and propose another.
 - Senses and links are never edited or deleted. A retired sense can still be read by its id, but isn't listed and can't be linked.
-- Looking up a term ignores case, outer spaces, the kind and number of spaces between words, and invisible characters such as direction marks. It doesn't ignore accents. A term is shown as it was entered.
+- Looking up a term ignores case, outer spaces, the kind and number of spaces between words, and invisible characters such as direction marks. In any language, the apostrophes U+0027, U+2018, U+2019 and U+02BC are one sign, full-width forms (U+FF01 to U+FF5E) are their plain ones, and i, I, ı and İ are one letter. Other accents matter. A term is shown as it was entered.
 - A language is a tag such as `en` or `pt-BR`, in any case. `pt` and `pt-BR` are different languages.
 - A term is one line of up to 200 characters, a definition of up to 1,000, and an account's name of up to 100. Each needs a character that can be seen.
 - Only the admin makes accounts, so contributors are trusted and have no quota. An account's role can't be changed, and its approvals stand after its token is revoked.

@@ -191,5 +191,28 @@ pub Migrations is db.Schema {
       "sense",
       "new.id = old.id and new.term_key = old.term_key and new.author_id = old.author_id",
     ),
+    // Earlier keys told apart the apostrophes, the full-width forms, and i, ı and İ.
+    db_rules.drop("sense_keeps_its_id_key_and_author"),
+    db.step(
+      "key_terms_as_they_are_typed",
+      """
+        with signs as (
+          select U&'\\2018\\2019\\02bc\\0131' || string_agg(chr(code + 65248), '' order by code) as pasted,
+            repeat(chr(39), 3) || 'i' || string_agg(chr(code), '' order by code) as typed
+          from generate_series(33, 126) as code),
+        redone as (
+          select id, normalize(regexp_replace(
+            translate(normalize(term_key, nfd), pasted, typed),
+            '(i[\\u0316-\\u033c]*)\\u0307+', '\\1', 'g')) as term_key
+          from sense, signs)
+        update sense set term_key = redone.term_key from redone
+        where sense.id = redone.id and sense.term_key <> redone.term_key
+        """,
+    ),
+    db_rules.on_update(
+      "sense_keeps_its_key_id_and_author",
+      "sense",
+      "new.id = old.id and new.term_key = old.term_key and new.author_id = old.author_id",
+    ),
   ]
 }

@@ -90,7 +90,7 @@ test "a reader can't become a link's approver by a change of accounts" {
 
 test "a sense keeps its key, its id and its author, and a link keeps its id" {
   with_glossary(() => {
-    rule = "sense_keeps_its_id_key_and_author"
+    rule = "sense_keeps_its_key_id_and_author"
     expect outcome("update sense set term_key = 'flu' where id = 1") == rule
     expect outcome("update sense set id = 9 where id = 4") == rule
     expect outcome("update sense set author_id = 1 where id = 1") == rule
