@@ -2,10 +2,7 @@
 
 ## Open questions
 
-- **What makes support independent?** Here, routes are independent if they share no link and no sense between their ends. They may still share a language or a contributor.
-- **May a link that awaits review be followed?** Only if the caller asks for that, and the result is never exact.
-- **Which of two equally good routes gives `drift`?** The one that's found first, so a word can show 2 though a supporting route of the same length has 1. The alternative is the least.
-- **Is an admin trusted not to approve their own link?** They can make a token for any reviewer, and approve it in that name. So can a person who has two accounts, which is the only way to promote a contributor, and so can anyone who writes to the database directly.
+None.
 
 ## Rules that must always hold
 
@@ -25,6 +22,9 @@
 - The order in which links were entered never decides whether a word is disputed, even if the check is cut short. It may decide which of the two routes is `route`.
 - Approving a link that contradicts others isn't refused.
 - A route may pass through any language, including the source's and the target's, but never through one sense twice. `to` may be the source's own language, which finds the everyday word for a clinical one.
+- `drift` is that of the route shown, even if an equally good one drifts less.
+- Pending links are followed only on request.
+- Independent routes share no link, and no sense between their ends. They may share a language or a contributor.
 - Support takes the shortest remaining route each time, though another choice might count more. Counting stops only at 10, or when no agreeing route is left that's independent of those counted, or where `is_support_cut_short` says so. A route with a pending link doesn't support an approved one.
 - Candidates with the same length and support are ordered approved first, then by less drift, and then oldest first.
 - `GET /translations` gives five senses to a page, and the first 20 candidates of each.
@@ -34,3 +34,4 @@
 - A language is a tag such as `en` or `pt-BR`, in any case. `pt` and `pt-BR` are different languages.
 - A term is one line of up to 200 characters, a definition of up to 1,000, and an account's name of up to 100. Each needs a character that can be seen.
 - Only the admin makes accounts, so contributors are trusted and have no quota. An account's role can't be changed, and its approvals stand after its token is revoked.
+- The admin is trusted with tokens. They can make one for any reviewer, and approve their own link in that name.
