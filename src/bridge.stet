@@ -156,6 +156,9 @@ pub fn candidates(
       none
     }
 
+    prove is_route(route, source, target, network.links, max_links)
+    prove if conflict is some(other) { is_route(other, source, target, network.links, max_links) }
+
     corroboration = corroborate(route, network, distances, max_links, edit steps_left)
     found.push(Candidate { route, corroboration, conflict })
   }

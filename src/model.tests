@@ -131,7 +131,9 @@ pub fn expect_right(answers: [Answer], given: [Link], question: Question) {
     expect left.is_empty() or counted.size == 10
 
     is_uncertain = one.verdict == "uncertain"
-    ranks.push((is_uncertain, one.route.links.size, -counted.size, pending, one.route.drift, target))
+    ranks.push(
+      (is_uncertain, one.route.links.size, -counted.size, pending, one.route.drift, target)
+    )
   }
 
   expect ranks == ranks.sorted()
