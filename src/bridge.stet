@@ -277,7 +277,6 @@ fn corroborate(
 
     // `used` holds all that the earlier routes rest on, and this one avoids it.
     proof fresh_is_independent(used, route, other)
-    prove every earlier in found { are_independent(earlier, other) }
 
     found.push(other)
   }

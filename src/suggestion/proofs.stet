@@ -25,9 +25,6 @@ spec fn Route.shows(self, route: Chain) -> Bool {
 proof fn independent_as_shown(a: Route, a_chain: Chain, b: Route, b_chain: Chain) {
   require a.shows(a_chain) and b.shows(b_chain) and bridge.are_independent(a_chain, b_chain)
   claim share_nothing(a, b)
-
-  prove every i in 0..a.steps.size - 1 { a.steps[i].to.id.value == a_chain.steps[i + 1].start() }
-  prove every j in 0..b.steps.size - 1 { b.steps[j].to.id.value == b_chain.steps[j + 1].start() }
 }
 
 proof fn leads_as_shown(shown: Route, route: Chain, links: [Link]) {
