@@ -305,9 +305,15 @@ fn fresh_route(
     try search_back(route, used, network, distances, max_links, is_thorough: false, edit steps_left)
   if first.course() == route.course() { return first }
 
-  other =
-    try search_back(route, used, network, distances, max_links, is_thorough: true, edit steps_left)
-  if steps_left > 0 { other } else { none }
+  // A thorough search costs far less if it has few links to spare, so it gets one more each time.
+  for most_links in first.steps.size..=max_links {
+    other =
+      search_back(route, used, network, distances, most_links, is_thorough: true, edit steps_left)
+    if steps_left <= 0 { break }
+    if other is not none { return other }
+  }
+
+  none
 }
 
 // It searches back from the candidate, so that `distances` from the source can rule out a sense

@@ -1,5 +1,5 @@
 #!/usr/bin/env python3
-"""Runs the built server on tangles whose conflicts would take too long to check in full."""
+"""Runs the built server on links that contradict each other, up to too many to check in full."""
 import itertools
 import json
 import random
@@ -20,9 +20,22 @@ def lattice(rng, width, leaves):
     return source
 
 
+def web(rng, size, count):
+    """Mostly equals, so that nearly every route that drifts is crossed by one that doesn't."""
+    ids = [sense("fr") for _ in range(size)]
+    for a, b in rng.sample(list(itertools.combinations(ids, 2)), count):
+        relation = rng.choice(["equal"] * 16 + ["broader", "narrower"])
+        link(a, b, relation, rng.choice(["approved"] * 4 + ["pending"]))
+    return ids[0]
+
+
 def check():
+    webs = [web(random.Random(seed), 200, 900) for seed in range(4)]
     sources = [lattice(random.Random(width), width, 19_000) for width in [6, 8, 12, 16, 20]]
     save()
+
+    for source in webs:
+        assert translate("web", source, "to=fr&max_links=8&include_pending=true")["total"] == 199
 
     query = "to=es&max_links=8&include_pending=true"
     assert translate("lattice", sources[-1], query, may_be_cut_short=True)["total"] == 19_000
