@@ -2,7 +2,9 @@
 
 ## Open questions
 
-None.
+1. **Must the header be the very first line?** The ticket says that it's row 1, and also that blank lines are ignored. Today a blank first line, or an empty upload, is a 400.
+2. **Is a row with more or fewer cells than the header broken CSV?** Today it's a 400, unless all its cells are empty, since a stray or a missing comma moves cells into the wrong columns. So is a column with no name.
+3. **Does a dry run use up an `idempotency-key`?** Today it doesn't look at one, since it stores nothing. So the real run may have the same key.
 
 ## Rules that must always hold
 
@@ -15,6 +17,9 @@ None.
 7. If approved routes in reach contradict each other about a word, it's never called exact, broader or narrower, unless the answer says that the check was cut short.
 8. A disputed word always comes with two real routes that disagree.
 9. An uncertain word never ranks above one that isn't.
+10. An import is stored whole or not at all, and sending it twice, even simultaneously, adds no more senses or links than sending it once.
+11. An import never takes two senses for one because of spelling alone.
+12. Approving an import approves only its own pending links, and never for their author.
 
 ## Other rules
 
@@ -35,3 +40,7 @@ None.
 - A term is one line of up to 200 characters, a definition of up to 1,000, and an account's name of up to 100. Each needs a character that can be seen.
 - Only the admin makes accounts, so contributors are trusted and have no quota. An account's role can't be changed, and its approvals stand after its token is revoked.
 - The admin is trusted with tokens. They can make one for any reviewer, and approve their own link in that name.
+- An import's cells are trimmed of any kind of space. Column names, relations and registers are in lower case. A term or a definition is "exactly" a sense's only if it has the same characters, in the same case.
+- An id in an import names a sense that was stored before it, and never one that an earlier row adds.
+- A faulty row's `error` gives its first fault.
+- Who may approve or withdraw an import doesn't depend on whether any of its links are still pending.
