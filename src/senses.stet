@@ -23,7 +23,7 @@ pub fn add_routes(edit router: http.Router<Text>) {
 pub type Language = Text where text.is_language_tag(it), "must be a tag such as en or pt-BR"
 
 pub type Term = Text where text.is_line(it, 200), "must be one line of 1 to 200 characters"
-type Definition = Text where text.is_line(it, 1000), "must be one line of 1 to 1000 characters"
+pub type Definition = Text where text.is_line(it, 1000), "must be one line of 1 to 1000 characters"
 
 pub type Register = everyday | clinical
 pub Register is Json
@@ -39,16 +39,36 @@ pub data Sense is Json, Row {
   is_retired: Bool,
 }
 
-data NewSense is Json { language: Language, term: Term, definition: Definition, register: Register }
+pub data NewSense is Json { language: Language, term: Term, definition: Definition, register: Register }
+
+// What a sense says, as it's stored. Different senses may have the same wording.
+pub data Wording is Row {
+  language: Text,
+  term: Text,
+  term_key: Text,
+  definition: Text,
+  register: Register,
+}
+
+pub fn NewSense.wording(self) -> Wording {
+  Wording {
+    language: @language.lower_ascii(),
+    term: unicode.trim(@term),
+    term_key: text.lookup_key(@term),
+    definition: unicode.trim(@definition),
+    register: @register,
+  }
+}
 
 // This always makes a new sense, however many are spelled the same.
 fn add_sense(author: Contributor, edit tx: Tx, new: NewSense) -> Created<Sense> {
+  wording = new.wording()
   Created(row.required(tx.execute_one<Sense>("""
     insert into {access.senses_to_write(author)}
       (language, term, term_key, definition, register, author_id)
     values (
-      {new.language.lower_ascii()}, {unicode.trim(new.term)}, {text.lookup_key(new.term)},
-      {unicode.trim(new.definition)}, {new.register}, {access.account_id(author.caller)})
+      {wording.language}, {wording.term}, {wording.term_key}, {wording.definition},
+      {wording.register}, {access.account_id(author.caller)})
     returning *
     """)))
 }
