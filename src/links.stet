@@ -21,6 +21,15 @@ pub type Relation = equal | broader | narrower
 pub Relation is Json
 pub Relation is Row
 
+// The same fact, said from the link's other end.
+pub fn Relation.reversed(self) -> Relation {
+  match self {
+    :equal => :equal
+    :broader => :narrower
+    :narrower => :broader
+  }
+}
+
 pub type Status = pending | approved | rejected | withdrawn
 pub Status is Json
 pub Status is Row

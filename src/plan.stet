@@ -1,0 +1,161 @@
+// Works out what an import would add and skip, given the part of the glossary that it names.
+import json { Json }
+import sql { Row }
+import ./entries { Entries, Entry, Fault, Name, Reference, Side }
+import ./links { Link, Relation }
+import ./senses { Wording }
+
+pub data Stored is Row { id: Int, wording: Wording, is_retired: Bool }
+
+// The sense at one end of a link. An import adds each wording once, so that's enough to know a new
+// sense by.
+pub type End = stored(Int) | new(Wording)
+
+pub data Origin { row: Int, side: Side }
+pub data NewLink { row: Int, from: End, relation: Relation, to: End }
+
+pub type Reason = duplicate | rejected
+pub data Skip is Json { row: Int, reason: Reason }
+
+// Each part is in the sheet's order.
+pub data Plan {
+  senses: Map<Wording, Origin> = Map(),
+  links: List<NewLink> = [],
+  skipped: List<Skip> = [],
+  faults: List<Fault> = [],
+}
+
+// `stored` has each sense that the entries could name, once, and `existing` every link between
+// those.
+pub fn make(given: Entries, stored: [Stored], existing: [Link]) -> Plan {
+  known = Known(stored)
+  var plan = Plan { faults: given.faults }, said = Said(existing)
+  for entry in given.valid {
+    link = known.link_for(entry) catch fault {
+      plan.faults.push(fault)
+      continue
+    }
+
+    match said.judge(link) {
+      :add => {
+        said.add_live(link.from, link.relation, link.to)
+        plan.add(link)
+      }
+      :skip(reason) => plan.skipped.push(Skip { row: link.row, reason })
+      :conflict(relation) => plan.faults.push(Fault {
+        row: link.row,
+        error: "a link or an earlier row already has these senses as {relation.name}: correct the relation, or have that link rejected or withdrawn",
+      })
+    }
+  }
+
+  plan.faults.sort_by(fault => fault.row)
+  plan
+}
+
+// A row that's skipped has a link already, so it has no sense to add.
+fn Plan.add(edit self, take link: NewLink) {
+  if link.from is :new(wording) {
+    _ = @senses.get_or_insert(wording, Origin { row: link.row, side: :from })
+  }
+
+  if link.to is :new(wording) {
+    _ = @senses.get_or_insert(wording, Origin { row: link.row, side: :to })
+  }
+
+  @links.push(link)
+}
+
+// ## Senses
+
+// It leaves out the retired senses.
+type Known { by_id: Map<Int, Wording>, by_wording: Map<Wording, List<Int>> }
+
+fn Known.new(stored: [Stored]) -> Known {
+  var by_id = Map<Int, Wording>(), by_wording = Map<Wording, List<Int>>()
+  for sense in stored {
+    if sense.is_retired { continue }
+    by_id[sense.id] = sense.wording
+    by_wording.get_or_insert(sense.wording, []).push(sense.id)
+  }
+
+  Known { by_id, by_wording }
+}
+
+fn Known.link_for(self, entry: Entry) -> NewLink {
+  from = @find(entry.from, entry.row, :from)
+  to = @find(entry.to, entry.row, :to)
+  if from == to {
+    fail Fault { row: entry.row, error: "both sides are the same sense, so change one of them" }
+  }
+
+  NewLink { row: entry.row, from, relation: entry.relation, to }
+}
+
+fn Known.find(self, name: Name, row: Int, side: Side) -> End {
+  match name {
+    :by_id(reference) => {
+      id = reference.id
+      wording = @by_id.get(id) else fail Fault {
+        row,
+        error: "{side.name}_id must be a sense that exists and isn't retired",
+      }
+
+      if reference.language is some(language) and language != wording.language {
+        fail Fault { row, error: "{side.name}_language must be that of sense {id}, or empty" }
+      }
+
+      if reference.term_key is some(key) and key != wording.term_key {
+        fail Fault { row, error: "{side.name}_term must be that of sense {id}, or empty" }
+      }
+
+      :stored(id)
+    }
+    :by_wording(wording) => {
+      ids = @by_wording.get(wording) else return :new(wording)
+      if ids.size > 1 {
+        fail Fault {
+          row,
+          error: "{side.name}_id must say which sense is meant, since several are worded like that, such as {ids[0]} and {ids[1]}",
+        }
+      }
+
+      :stored(ids[0])
+    }
+  }
+}
+
+// ## Links
+
+// What links have said of each pair, from both of its ends.
+type Said { live: Map<(End, End), Relation> = Map(), rejected: Set<(End, Relation, End)> = Set() }
+
+fn Said.new(existing: [Link]) -> Said {
+  var said = Said {}
+  for link in existing {
+    (from, to) = (End.stored(link.from_id), End.stored(link.to_id))
+    match link.status {
+      :pending | :approved => said.add_live(from, link.relation, to)
+      :rejected =>
+        said.rejected.extend([(from, link.relation, to), (to, link.relation.reversed(), from)])
+      :withdrawn => {}
+    }
+  }
+
+  said
+}
+
+fn Said.add_live(edit self, from: End, relation: Relation, to: End) {
+  @live[(from, to)] = relation
+  @live[(to, from)] = relation.reversed()
+}
+
+type Judgment = add | skip(Reason) | conflict(Relation)
+
+fn Said.judge(self, link: NewLink) -> Judgment {
+  if @live.get((link.from, link.to)) is some(relation) {
+    return if relation == link.relation { :skip(:duplicate) } else { :conflict(relation) }
+  }
+
+  if @rejected.has((link.from, link.relation, link.to)) { :skip(:rejected) } else { :add }
+}
