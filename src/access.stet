@@ -82,3 +82,8 @@ Links is tables.Shared { name = "link" }
 
 pub fn links(_: Reader) -> sql.Rows<Links> { Links.rows().read_only() }
 pub fn links_to_write(_: Contributor) -> sql.Writable<Links, sql.Everyone> { Links.rows() }
+
+pub type Imports {}
+Imports is tables.Shared { name = "import" }
+
+pub fn imports_to_write(_: Contributor) -> sql.Writable<Imports, sql.Everyone> { Imports.rows() }

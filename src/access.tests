@@ -19,6 +19,8 @@ fn set_up_team(name: Str) -> Customer {
   _ = reviewer.post("/links/{links[1]}/reject", "")
   _ = contributor.post("/links/{links[2]}/withdraw", "")
   _ = contributor.post("/senses/{ids[5]}/retire", "")
+  row = "en,{name},Imported,clinical,equal,de,{name},Importiert,clinical"
+  _ = scene.upload(contributor, scene.sheet_of([row]))
   _ = reader.get("/senses?after={reader.get("/senses?limit=1").text_at("next")}")
   _ = reader.get("/senses/{ids[0]}/translations?to=de")
   _ = reader.get("/translations?from=en&term={name}&to=de")

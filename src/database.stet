@@ -214,5 +214,31 @@ pub Migrations is db.Schema {
       "sense",
       "new.id = old.id and new.term_key = old.term_key and new.author_id = old.author_id",
     ),
+    // A link that an import added has that import's author, and the row that it came from.
+    db.step(
+      "create_import",
+      """
+        create table import (
+          id bigserial primary key,
+          author_id bigint not null references account,
+          unique (id, author_id));
+        alter table link
+          add import_id bigint,
+          add import_row bigint,
+          add constraint import_has_one_author foreign key (import_id, author_id)
+            references import (id, author_id),
+          add constraint imported_link_has_a_row check ((import_id is null) = (import_row is null));
+        create unique index link_by_import on link (import_id, import_row) where import_id is not null
+        """,
+    ),
+    // Otherwise a link could be moved into an import after a reviewer had read through it.
+    db_rules.on_update(
+      "link_keeps_its_import",
+      "link",
+      """
+        new.import_id is not distinct from old.import_id
+          and new.import_row is not distinct from old.import_row
+        """,
+    ),
   ]
 }

@@ -99,6 +99,18 @@ test "a sense keeps its key, its id and its author, and a link keeps its id" {
   })
 }
 
+test "an imported link stays in its import and its row, and has the import's author" {
+  with_glossary(() => {
+    expect scene.upload(admin(), "from_id,relation,to_id\n3,equal,4").status() == 201
+    rule = "link_keeps_its_import"
+    expect outcome("update link set import_id = null, import_row = null where id = 3") == rule
+    expect outcome("update link set import_row = 9 where id = 3") == rule
+    expect outcome("update import set author_id = 2").contains("import_has_one_author")
+    expect outcome("insert into import (author_id) values (2)") == "done"
+    expect outcome("update link set import_id = 2, import_row = 2 where id = 2") == rule
+  })
+}
+
 test "no sense or link is deleted, even to be put back with other words" {
   with_glossary(() => {
     for id in [1, 2] {
@@ -125,7 +137,7 @@ test "every column of a sense and a link has been given a rule" {
       where table_name in ('link', 'sense') group by table_name order by table_name
       """)
     expect columns.map(row => row[0] else "") == [
-      "id from_id to_id relation status author_id approved_by rejected_by",
+      "id from_id to_id relation status author_id approved_by rejected_by import_id import_row",
       "id language term term_key definition register author_id is_retired",
     ]
   })

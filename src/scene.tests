@@ -52,6 +52,25 @@ pub fn propose(author: TestClient, from_id: Int, relation: Str, to_id: Int) -> R
   author.post("/links", body.finish())
 }
 
+// Puts these rows under the header that the ticket's cases use.
+pub fn sheet_of(rows: [Str]) -> Text {
+  from = "from_language,from_term,from_definition,from_register"
+  "{from},relation,to_language,to_term,to_definition,to_register\n{rows.join("\n")}\n"
+}
+
+// Its last row repeats the one before, from the other end.
+pub fn glossary_a() -> Text {
+  sheet_of([
+    `uk,мігрень,Напади головного болю,clinical,equal,en,migraine,"Throbbing, one-sided headache",clinical`,
+    `EN,migraine,"Throbbing, one-sided headache",clinical,broader,so,madax xanuun,Any pain in the head,everyday`,
+    `so,madax xanuun,Any pain in the head,everyday,narrower,en, migraine ,"Throbbing, one-sided headache",clinical`,
+  ])
+}
+
+pub fn upload(author: TestClient, sheet: Str, is_dry_run: Bool = false) -> Reply {
+  author.post(if is_dry_run { "/imports?dry_run=true" } else { "/imports" }, sheet, :text)
+}
+
 // Every character that has this Unicode property.
 pub fn chars_that_are(property: Str) -> List<Char> {
   ranges = unicode.property_ranges(property) else panic("Unicode has that property")

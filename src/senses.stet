@@ -39,7 +39,12 @@ pub data Sense is Json, Row {
   is_retired: Bool,
 }
 
-pub data NewSense is Json { language: Language, term: Term, definition: Definition, register: Register }
+pub data NewSense is Json {
+  language: Language,
+  term: Term,
+  definition: Definition,
+  register: Register,
+}
 
 // What a sense says, as it's stored. Different senses may have the same wording.
 pub data Wording is Row {

@@ -1,0 +1,156 @@
+// Imports a glossary from a spreadsheet.
+import json { Json }
+import sql { Row }
+import server/db { Tx }
+import server/http
+import server/row
+import server/verbs { Verbs }
+import ./access { Contributor, Reader }
+import ./entries { Entries, Fault }
+import ./links { Link, Relation }
+import ./plan { End, Plan, Skip, Stored }
+import ./senses { Wording }
+
+pub fn add_routes(edit router: http.Router<Text>) {
+  router.with(http.Options { max_body: 5_000_000, cpu: 10s }, group => {
+    group.write("POST /imports", upload)
+  })
+}
+
+data Mode is http.Query { dry_run: Bool = false }
+
+// A dry run has no `id`.
+data Report is Json { id: Int?, senses_added: Int, links_added: Int, skipped: List<Skip> }
+
+data Faulty is Json { error: Text, code: Text, errors: List<Fault> }
+
+const max_faults_shown = 100
+
+// This isn't a `change`, so that the sheet is read before the transaction begins, and only once.
+fn upload(
+  author: Contributor,
+  request: http.Request,
+  mode: Mode,
+  body: http.TextBody,
+) -> http.Response {
+  given = request.compute(() => entries.read(body.text))
+  report = (if mode.dry_run {
+    db.snapshot(tx => report_on(prepare(edit tx, author.caller, given), none))
+  } else {
+    db.transaction(tx => {
+      planned = prepare(edit tx, author.caller, given)
+      report_on(planned, save(edit tx, author, planned))
+    })
+  }) catch Faulty(faulty) {
+    return http.json(422, json.encode(faulty))
+  }
+
+  http.json(if mode.dry_run { 200 } else { 201 }, json.encode(report))
+}
+
+fn report_on(planned: Plan, id: Int?) -> Report {
+  Report {
+    id,
+    senses_added: planned.senses.size,
+    links_added: planned.links.size,
+    skipped: planned.skipped,
+  }
+}
+
+// Fails if any row is faulty. What it reads is still true at the commit, since transactions are
+// serializable. That's what keeps two uploads at once from both adding a sense.
+fn prepare(edit tx: Tx, reader: Reader, given: Entries) -> Plan {
+  stored = senses_named(edit tx, reader, given)
+  ids = stored.map(sense => sense.id)
+  existing = tx.all<Link>(
+    "select * from {access.links(reader)} where from_id = any({ids}) and to_id = any({ids})"
+  )
+
+  planned = plan.make(given, stored, existing)
+  if not planned.faults.is_empty() {
+    fail Faulty {
+      error: "nothing was stored, because of {planned.faults.size.with_noun("faulty row", "faulty rows")}",
+      code: "faulty_rows",
+      errors: copy planned.faults.first_items(max_faults_shown),
+    }
+  }
+
+  planned
+}
+
+// It may also find others, such as one with one row's term and another's definition.
+fn senses_named(edit tx: Tx, reader: Reader, given: Entries) -> List<Stored> {
+  var ids = List<Int>(), keys = List<Text>(), definitions = List<Text>()
+  for entry in given.valid {
+    for name in [entry.from, entry.to] {
+      match name {
+        :by_id(reference) => ids.push(reference.id)
+        :by_wording(wording) => {
+          keys.push(wording.term_key)
+          definitions.push(wording.definition)
+        }
+      }
+    }
+  }
+
+  tx.all<Stored>("""
+    select * from {access.senses(reader)}
+    where id = any({ids}) or (term_key = any({keys}) and definition = any({definitions}))
+    """)
+}
+
+data SenseRow is Row { id: Int, wording: Wording, author_id: Int }
+
+data LinkRow is Row {
+  from_id: Int,
+  to_id: Int,
+  relation: Relation,
+  author_id: Int,
+  import_id: Int,
+  import_row: Int,
+}
+
+// Returns the import's id.
+fn save(edit tx: Tx, author: Contributor, planned: Plan) -> Int {
+  author_id = access.account_id(author.caller)
+  import_id = row.required(
+    tx.execute_one<Int>(
+      "insert into {access.imports_to_write(author)} (author_id) values ({author_id}) returning id"
+    )
+  )
+
+  // The ids are taken first, since a bulk insert doesn't say which row got which.
+  ids = tx.execute_all<Int>("""
+    select nextval('sense_id_seq') as id from generate_series(1, {planned.senses.size}::int)
+    order by id
+    """)
+
+  var new_ids = Map<Wording, Int>(), new_senses = List<SenseRow>()
+  for wording, _ in planned.senses {
+    id = ids[new_senses.size]
+    new_ids[wording] = id
+    new_senses.push(SenseRow { id, wording, author_id })
+  }
+
+  _ = tx.insert_all(access.senses_to_write(author), new_senses)
+  _ = tx.insert_all(
+    access.links_to_write(author),
+    planned.links.map(link => LinkRow {
+      from_id: id_of(link.from, new_ids),
+      to_id: id_of(link.to, new_ids),
+      relation: link.relation,
+      author_id,
+      import_id,
+      import_row: link.row,
+    }),
+  )
+
+  import_id
+}
+
+fn id_of(end: End, new_ids: Map<Wording, Int>) -> Int {
+  match end {
+    :stored(id) => id
+    :new(wording) => new_ids.get(wording) else panic("a plan adds its links' new senses")
+  }
+}

@@ -1,0 +1,112 @@
+import keys
+import tasks
+import server/scenarios { Reply }
+import server/test_db
+import ./scene { add_person, admin, glossary_a, sheet_of, with_server }
+
+with scenarios
+with Keys, keys.KeyChecks = scene.fake_keys()
+
+// The numbers of senses, links and imports.
+fn counts() -> List<Text> {
+  test_db.rows("""
+    select (select count(*) from sense), (select count(*) from link), (select count(*) from import)
+    """)[0]
+    .filter_map(count => copy count)
+}
+
+fn added(reply: Reply) -> (Int, Int) { (reply.int_at("senses_added"), reply.int_at("links_added")) }
+
+fn faulty_rows(reply: Reply) -> List<Int> {
+  expect reply.status() == 422
+  List.filled_by(reply.int_at("errors.size"), i => reply.int_at("errors.{i}.row"))
+}
+
+test "a dry run stores nothing, and the real run adds what it said, for review" {
+  with_server(() => {
+    ann = add_person("ann", "contributor")
+    figures = `"senses_added":3,"links_added":2,"skipped":[{"row":4,"reason":"duplicate"}]`
+    tried = scene.upload(ann, glossary_a(), is_dry_run: true)
+    expect tried.status() == 200 and tried.body == "\{{figures}}"
+    expect counts() == ["0", "0", "0"]
+
+    done = scene.upload(ann, "\u{feff}" + glossary_a().replace("\n", "\r\n"))
+    expect done.status() == 201 and done.body == "\{\"id\":1,{figures}}"
+    expect ann.get("/links/2").body
+      == `{"id":2,"from_id":2,"to_id":3,"relation":"broader","status":"pending","author_id":2}`
+
+    path = "/translations?from=uk&to=so&term={"мігрень".percent_encode()}"
+    expect ann.get(path).int_at("items.0.total") == 0
+    pending = ann.get("{path}&include_pending=true")
+    expect pending.text_at("items.0.candidates.0.sense.term") == "madax xanuun"
+    expect pending.text_at("items.0.candidates.0.verdict") == "broader"
+
+    again = scene.upload(ann, glossary_a())
+    expect again.status() == 201 and added(again) == (0, 0)
+    expect again.json_at("skipped")
+      == `[{"row":2,"reason":"duplicate"},{"row":3,"reason":"duplicate"},{"row":4,"reason":"duplicate"}]`
+    expect counts() == ["3", "2", "2"]
+  })
+}
+
+test "uploads at the same moment add no more than one does" {
+  with_server(() => {
+    people = [add_person("ann", "contributor"), add_person("bo", "contributor")]
+    replies = tasks.map_index(3, i => scene.upload(people[i % 2], glossary_a()))
+    expect replies.map(reply => added(reply)).sorted() == [(0, 0), (0, 0), (3, 2)]
+    expect counts() == ["3", "2", "3"]
+  })
+}
+
+test "every faulty row is listed, and nothing is stored" {
+  with_server(() => {
+    ann = add_person("ann", "contributor")
+    for _ in 0..2 { _ = scene.enter_sense(ann, "en", "rash") }
+    (fever, fieber) = ("en,fever,Heat,everyday", "de,Fieber,Hitze,everyday")
+    sheet = sheet_of([
+      "{fever},equal,{fieber}",
+      "",
+      "{fever},equal,fr,fièvre,Chaleur,slang",
+      "{fever},broader,{fieber}",
+      "es,tos,Ruido,everyday,equal,es,tos,Ruido,everyday",
+      "en,rash,What en means by it,clinical,equal,{fieber}",
+    ])
+
+    (tried, sent) = (scene.upload(ann, sheet, is_dry_run: true), scene.upload(ann, sheet))
+    expect faulty_rows(sent) == [4, 5, 6, 7] and tried.status() == 422 and tried.body == sent.body
+    expect sent.text_at("errors.0.error") == "to_register must be everyday or clinical"
+    expect counts() == ["2", "0", "0"]
+
+    many = scene.upload(ann, "from_id,relation,to_id\n" + "1,equal,9\n1,same,2\n".repeat(60))
+    expect faulty_rows(many) == List.filled_by(100, i => i + 2)
+  })
+}
+
+test "a retired sense can't be named by its id, and its wording adds a new one" {
+  with_server(() => {
+    ann = add_person("ann", "contributor")
+    _ = (scene.enter_sense(ann, "en", "rash"), scene.enter_sense(ann, "de", "Ausschlag"))
+    _ = ann.post("/senses/2/retire", "")
+    expect faulty_rows(scene.upload(ann, "from_id,relation,to_id\n1,equal,2")) == [2]
+    row = "en,rash,What en means by it,clinical,equal,de,Ausschlag,What de means by it,clinical"
+    expect added(scene.upload(ann, sheet_of([row]))) == (1, 1)
+    expect ann.get("/links/1").int_at("to_id") == 3
+  })
+}
+
+test "an upload is refused for its sender, its form or its size" {
+  with_server(() => {
+    ann = add_person("ann", "contributor")
+    expect scene.upload(add_person("ida", "reader"), glossary_a(), each(false, true)).status()
+      == 403
+    expect scene.upload(ann, "relation,notes\n").status() == 400
+    expect scene.upload(ann, "relation\n\"equal").status() == 400
+    expect ann.call_with_bytes("POST", "/imports", concat(["to_term\n", [0xe9]])).status() == 400
+    expect ann.post("/imports?dry_run=maybe", glossary_a(), :text).status() == 400
+    expect scene.upload(ann, "relation\n" + "equal\n".repeat(5001)).status() == 413
+    expect counts() == ["0", "0", "0"]
+
+    header_alone = scene.upload(ann, sheet_of([]))
+    expect header_alone.status() == 201 and added(header_alone) == (0, 0)
+  })
+}
