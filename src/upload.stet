@@ -8,6 +8,7 @@ import server/verbs { Verbs }
 import ./access { Contributor, Reader }
 import ./entries { Entries, Fault }
 import ./links { Link, Relation }
+import ./lookalikes { Lookalike }
 import ./plan { End, Plan, Skip, Stored }
 import ./senses { Wording }
 
@@ -20,7 +21,22 @@ pub fn add_routes(edit router: http.Router<Text>) {
 data Mode is http.Query { dry_run: Bool = false }
 
 // A dry run has no `id`.
-data Report is Json { id: Int?, senses_added: Int, links_added: Int, skipped: List<Skip> }
+data Report is Json {
+  id: Int?,
+  senses_added: Int,
+  links_added: Int,
+  skipped: List<Skip>,
+  lookalikes: List<Lookalike>,
+}
+
+// A report whose lookalikes are only ids. In full, they could fill hundreds of megabytes.
+data Summary is Json {
+  id: Int? = none,
+  senses_added: Int,
+  links_added: Int,
+  skipped: List<Skip>,
+  found: List<lookalikes.Found>,
+}
 
 data Faulty is Json { error: Text, code: Text, errors: List<Fault> }
 
@@ -34,26 +50,47 @@ fn upload(
   body: http.TextBody,
 ) -> http.Response {
   given = request.compute(() => entries.read(body.text))
-  report = (if mode.dry_run {
-    db.snapshot(tx => report_on(prepare(edit tx, author.caller, given), none))
+  summary = (if mode.dry_run {
+    try_out(author.caller, given)
   } else {
-    db.transaction(tx => {
-      planned = prepare(edit tx, author.caller, given)
-      report_on(planned, save(edit tx, author, planned))
-    })
+    carry_out(author, given)
   }) catch Faulty(faulty) {
     return http.json(422, json.encode(faulty))
+  }
+
+  report = Report {
+    id: summary.id,
+    senses_added: summary.senses_added,
+    links_added: summary.links_added,
+    skipped: summary.skipped,
+    lookalikes: lookalikes.in_full(author.caller, summary.found),
   }
 
   http.json(if mode.dry_run { 200 } else { 201 }, json.encode(report))
 }
 
-fn report_on(planned: Plan, id: Int?) -> Report {
-  Report {
-    id,
+fn try_out(reader: Reader, given: Entries) -> Summary {
+  db.snapshot(tx => {
+    planned = prepare(edit tx, reader, given)
+    summarize(edit tx, reader, planned)
+  })
+}
+
+fn carry_out(author: Contributor, given: Entries) -> Summary {
+  db.transaction(tx => {
+    planned = prepare(edit tx, author.caller, given)
+    var summary = summarize(edit tx, author.caller, planned)
+    summary.id = save(edit tx, author, planned)
+    summary
+  })
+}
+
+fn summarize(edit tx: Tx, reader: Reader, planned: Plan) -> Summary {
+  Summary {
     senses_added: planned.senses.size,
     links_added: planned.links.size,
     skipped: planned.skipped,
+    found: lookalikes.find(edit tx, reader, planned),
   }
 }
 

@@ -25,7 +25,8 @@ fn faulty_rows(reply: Reply) -> List<Int> {
 test "a dry run stores nothing, and the real run adds what it said, for review" {
   with_server(() => {
     ann = add_person("ann", "contributor")
-    figures = `"senses_added":3,"links_added":2,"skipped":[{"row":4,"reason":"duplicate"}]`
+    figures =
+      `"senses_added":3,"links_added":2,"skipped":[{"row":4,"reason":"duplicate"}],"lookalikes":[]`
     tried = scene.upload(ann, glossary_a(), is_dry_run: true)
     expect tried.status() == 200 and tried.body == "\{{figures}}"
     expect counts() == ["0", "0", "0"]
