@@ -4,7 +4,6 @@
 
 1. **Must the header be the very first line?** The ticket says that it's row 1, and also that blank lines are ignored. Today a blank first line, or an empty upload, is a 400.
 2. **Is a row with more or fewer cells than the header broken CSV?** Today it's a 400, unless all its cells are empty, since a stray or a missing comma moves cells into the wrong columns. So is a column with no name.
-3. **Does a dry run use up an `idempotency-key`?** Today it doesn't look at one, since it stores nothing. So the real run may have the same key.
 
 ## Rules that must always hold
 
@@ -44,3 +43,4 @@
 - An id in an import names a sense that was stored before it, and never one that an earlier row adds.
 - A faulty row's `error` gives its first fault.
 - Who may approve or withdraw an import doesn't depend on whether any of its links are still pending.
+- A dry run, or an upload that's refused, doesn't use up its `idempotency-key`.

@@ -42,14 +42,19 @@ pub fn find(edit tx: Tx, reader: Reader, planned: Plan) -> List<Found> {
 
 pub data Lookalike is Json { row: Int, side: Side, senses: List<Sense> }
 
-// The senses can be read after the import's transaction, because they're never reworded.
-pub fn in_full(reader: Reader, found: [Found]) -> List<Lookalike> {
+// The senses can be read after the import's transaction, because they're never reworded. They're
+// shown as they were then, before any was retired, so that a repeat gets the same reply.
+pub fn in_full(edit tx: Tx, reader: Reader, found: [Found]) -> List<Lookalike> {
   ids = found.flat_map(one => copy one.ids)
-  stored = db.all<Sense>("select * from {access.senses(reader)} where id = any({ids})")
-  places = Map.of_pairs(List.filled_by(stored.size, place => (stored[place].id.value, place)))
+  var by_id = Map<Int, Sense>()
+  for sense in take tx.all<Sense>("select * from {access.senses(reader)} where id = any({ids})") {
+    id = sense.id.value
+    by_id[id] = Sense { ..sense, is_retired: false }
+  }
+
   found.map(one => Lookalike {
     row: one.row,
     side: one.side,
-    senses: one.ids.map(id => stored[places.get(id) else panic("a sense is never deleted")]),
+    senses: one.ids.map(id => by_id.get(id) else panic("a sense is never deleted")),
   })
 }

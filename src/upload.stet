@@ -13,14 +13,59 @@ import ./plan { End, Plan, Skip, Stored }
 import ./senses { Wording }
 
 pub fn add_routes(edit router: http.Router<Text>) {
+  // A plain `change` keeps no reply of over 1 MiB for a repeat, and lookalikes can fill far more.
   router.with(http.Options { max_body: 5_000_000, cpu: 10s }, group => {
-    group.write("POST /imports", upload)
+    group.change_then("POST /imports", upload, reply)
   })
 }
 
 data Mode is http.Query { dry_run: Bool = false }
 
-// A dry run has no `id`.
+type Outcome = sound(Summary) | faulty(List<Fault>)
+Outcome is Json
+
+// What's kept for a repeat. Its lookalikes are only ids, and a dry run has no `id`.
+data Summary is Json {
+  id: Int?,
+  senses_added: Int,
+  links_added: Int,
+  skipped: List<Skip>,
+  found: List<lookalikes.Found>,
+}
+
+const max_faults_shown = 100
+
+// What it reads is still true at the commit, since transactions are serializable. That's what keeps
+// two uploads at once from both adding a sense.
+fn upload(
+  author: Contributor,
+  edit tx: Tx,
+  mode: Mode,
+  body: http.TextBody,
+) -> http.Noted<db.NoNote, Outcome> {
+  planned = prepare(edit tx, author.caller, entries.read(body.text))
+
+  // Without this, the idempotency key would be used up.
+  if mode.dry_run or not planned.faults.is_empty() { tx.rollback() }
+  if not planned.faults.is_empty() {
+    return http.Noted {
+      note: (),
+      reply: :faulty(copy planned.faults.first_items(max_faults_shown)),
+    }
+  }
+
+  found = lookalikes.find(edit tx, author.caller, planned)
+  summary = Summary {
+    id: if mode.dry_run { none } else { save(edit tx, author, planned) },
+    senses_added: planned.senses.size,
+    links_added: planned.links.size,
+    skipped: planned.skipped,
+    found,
+  }
+
+  http.Noted { note: (), reply: :sound(summary) }
+}
+
 data Report is Json {
   id: Int?,
   senses_added: Int,
@@ -29,73 +74,29 @@ data Report is Json {
   lookalikes: List<Lookalike>,
 }
 
-// A report whose lookalikes are only ids. In full, they could fill hundreds of megabytes.
-data Summary is Json {
-  id: Int? = none,
-  senses_added: Int,
-  links_added: Int,
-  skipped: List<Skip>,
-  found: List<lookalikes.Found>,
+data Refusal is Json {
+  error: Text = "nothing was stored, because these rows need correcting",
+  code: Text = "faulty_rows",
+  errors: List<Fault>,
 }
 
-data Faulty is Json { error: Text, code: Text, errors: List<Fault> }
+fn reply(author: Contributor, edit tx: Tx, outcome: Outcome) -> http.Response? {
+  match outcome {
+    :faulty(errors) => http.json(422, json.encode(Refusal { errors }))
+    :sound(summary) => {
+      report = Report {
+        id: summary.id,
+        senses_added: summary.senses_added,
+        links_added: summary.links_added,
+        skipped: summary.skipped,
+        lookalikes: lookalikes.in_full(edit tx, author.caller, summary.found),
+      }
 
-const max_faults_shown = 100
-
-// This isn't a `change`, so that the sheet is read before the transaction begins, and only once.
-fn upload(
-  author: Contributor,
-  request: http.Request,
-  mode: Mode,
-  body: http.TextBody,
-) -> http.Response {
-  given = request.compute(() => entries.read(body.text))
-  summary = (if mode.dry_run {
-    try_out(author.caller, given)
-  } else {
-    carry_out(author, given)
-  }) catch Faulty(faulty) {
-    return http.json(422, json.encode(faulty))
-  }
-
-  report = Report {
-    id: summary.id,
-    senses_added: summary.senses_added,
-    links_added: summary.links_added,
-    skipped: summary.skipped,
-    lookalikes: lookalikes.in_full(author.caller, summary.found),
-  }
-
-  http.json(if mode.dry_run { 200 } else { 201 }, json.encode(report))
-}
-
-fn try_out(reader: Reader, given: Entries) -> Summary {
-  db.snapshot(tx => {
-    planned = prepare(edit tx, reader, given)
-    summarize(edit tx, reader, planned)
-  })
-}
-
-fn carry_out(author: Contributor, given: Entries) -> Summary {
-  db.transaction(tx => {
-    planned = prepare(edit tx, author.caller, given)
-    var summary = summarize(edit tx, author.caller, planned)
-    summary.id = save(edit tx, author, planned)
-    summary
-  })
-}
-
-fn summarize(edit tx: Tx, reader: Reader, planned: Plan) -> Summary {
-  Summary {
-    senses_added: planned.senses.size,
-    links_added: planned.links.size,
-    skipped: planned.skipped,
-    found: lookalikes.find(edit tx, reader, planned),
+      http.json(if summary.id is none { 200 } else { 201 }, json.encode(report))
+    }
   }
 }
 
-// Fails if any row is faulty. What it reads is still true at the commit, since transactions are
-// serializable. That's what keeps two uploads at once from both adding a sense.
 fn prepare(edit tx: Tx, reader: Reader, given: Entries) -> Plan {
   stored = senses_named(edit tx, reader, given)
   ids = stored.map(sense => sense.id)
@@ -103,16 +104,7 @@ fn prepare(edit tx: Tx, reader: Reader, given: Entries) -> Plan {
     "select * from {access.links(reader)} where from_id = any({ids}) and to_id = any({ids})"
   )
 
-  planned = plan.make(given, stored, existing)
-  if not planned.faults.is_empty() {
-    fail Faulty {
-      error: "nothing was stored, because of {planned.faults.size.with_noun("faulty row", "faulty rows")}",
-      code: "faulty_rows",
-      errors: copy planned.faults.first_items(max_faults_shown),
-    }
-  }
-
-  planned
+  plan.make(given, stored, existing)
 }
 
 // It may also find others, such as one with one row's term and another's definition.

@@ -59,6 +59,38 @@ test "uploads at the same moment add no more than one does" {
   })
 }
 
+test "an upload that's repeated under its key gets the first reply" {
+  with_server(() => {
+    plain = add_person("ann", "contributor")
+    ann = plain.with_header("idempotency-key", "monday")
+    _ = scene.enter_sense(plain, "en", "migraine")
+    expect scene.upload(ann, "relation\nequal").status() == 422
+    expect scene.upload(ann, glossary_a(), is_dry_run: true).status() == 200
+
+    replies = tasks.map_index(2, _ => scene.upload(ann, glossary_a()))
+    expect replies[0].status() == 201 and replies[0].int_at("lookalikes.size") == 1
+    expect replies[1].status() == 201 and replies[1].body == replies[0].body
+    expect plain.post("/senses/1/retire", "").status() == 200
+    expect scene.upload(ann, glossary_a()).body == replies[0].body
+
+    expect scene.upload(ann, sheet_of([])).text_at("code") == "key_reused"
+    expect ann.post("/senses", scene.sense_body("en", "flu")).text_at("code") == "key_reused"
+    expect counts() == ["4", "2", "1"]
+  })
+}
+
+test "whatever fails, an import is stored whole or not at all" {
+  with_server(() => {
+    ann = add_person("ann", "contributor").with_header("idempotency-key", "monday")
+    var is_acknowledged = false
+    simulate(() => is_acknowledged = scene.upload(ann, glossary_a()).end is :status(201))
+    expect counts() == ["3", "2", "1"] or (not is_acknowledged and counts() == ["0", "0", "0"])
+
+    expect scenarios.becomes_true(5m, () => scene.upload(ann, glossary_a()).end is :status(201))
+    expect counts() == ["3", "2", "1"]
+  })
+}
+
 test "every faulty row is listed, and nothing is stored" {
   with_server(() => {
     ann = add_person("ann", "contributor")
