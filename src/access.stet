@@ -86,4 +86,5 @@ pub fn links_to_write(_: Contributor) -> sql.Writable<Links, sql.Everyone> { Lin
 pub type Imports {}
 Imports is tables.Shared { name = "import" }
 
+pub fn imports(_: Reader) -> sql.Rows<Imports> { Imports.rows().read_only() }
 pub fn imports_to_write(_: Contributor) -> sql.Writable<Imports, sql.Everyone> { Imports.rows() }

@@ -240,5 +240,12 @@ pub Migrations is db.Schema {
           and new.import_row is not distinct from old.import_row
         """,
     ),
+    db.step(
+      "index_pending_link_by_import",
+      """
+        create index pending_link_by_import on link (import_id)
+          where import_id is not null and status = 'pending'
+        """,
+    ),
   ]
 }

@@ -45,16 +45,10 @@ pub data Lookalike is Json { row: Int, side: Side, senses: List<Sense> }
 // The senses can be read after the import's transaction, because they're never reworded. They're
 // shown as they were then, before any was retired, so that a repeat gets the same reply.
 pub fn in_full(edit tx: Tx, reader: Reader, found: [Found]) -> List<Lookalike> {
-  ids = found.flat_map(one => copy one.ids)
-  var by_id = Map<Int, Sense>()
-  for sense in take tx.all<Sense>("select * from {access.senses(reader)} where id = any({ids})") {
-    id = sense.id.value
-    by_id[id] = Sense { ..sense, is_retired: false }
-  }
-
+  loaded = senses.load(edit tx, reader, found.flat_map(one => copy one.ids))
   found.map(one => Lookalike {
     row: one.row,
     side: one.side,
-    senses: one.ids.map(id => by_id.get(id) else panic("a sense is never deleted")),
+    senses: one.ids.map(id => Sense { ..loaded.get(id), is_retired: false }),
   })
 }

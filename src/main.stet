@@ -17,12 +17,14 @@ import ./review
 import ./links
 import ./senses
 import ./upload
+import ./imports
 
 fn add_routes(edit router: http.Router<Text>) {
   accounts.add_routes(edit router)
   senses.add_routes(edit router)
   links.add_routes(edit router)
   upload.add_routes(edit router)
+  imports.add_routes(edit router)
   review.add_routes(edit router)
   translations.add_routes(edit router)
   router.health("/healthz", () => true)

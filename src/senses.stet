@@ -96,6 +96,21 @@ fn show_sense(reader: Reader, id: Int) -> Sense {
   error.found(db.find<Sense>(access.senses(reader), id))
 }
 
+// Senses that were read by their ids.
+pub type Loaded { by_id: Map<Int, Sense> }
+
+pub fn load(edit tx: Tx, reader: Reader, ids: [Int]) -> Loaded {
+  var by_id = Map<Int, Sense>()
+  for sense in take tx.all<Sense>("select * from {access.senses(reader)} where id = any({ids})") {
+    id = sense.id.value
+    by_id[id] = sense
+  }
+
+  Loaded { by_id }
+}
+
+pub fn Loaded.get(self, id: Int) -> Sense { @by_id.get(id) else panic("a sense is never deleted") }
+
 pub data Search is http.Query { language: Language? = none, term: Term? = none }
 
 fn list_senses(reader: Reader, search: Search, paging: owned.Wanted<100>) -> Page<Sense> {
