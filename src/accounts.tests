@@ -80,6 +80,9 @@ test "nothing that others are sent depends on an account's name or role" {
   two_worlds.run(with_server, worlds => {
     (ann, rex) = (add_person("ann", "contributor"), add_person("rex", "reviewer"))
     _ = propose(ann, enter_sense(ann, "en", "fever"), "equal", enter_sense(ann, "de", "Fieber"))
+    _ = scene.upload(rex, scene.sheet_of([
+      "en,fever,fever,clinical,equal,de,Fieber,Fieber,clinical",
+    ]))
     _ = worlds.secretly_either(
       owner: admin(),
       outsiders: [rex, anonymous()],

@@ -1,15 +1,20 @@
-// Reviewers approve or reject links, and an author may withdraw one that's still pending.
+// Reviewers approve or reject links, and an author may withdraw one that's still pending. An
+// import's pending links can be approved or withdrawn together.
 import error
+import json { Json }
 import server/db { Tx }
 import server/http
 import server/verbs { Verbs }
 import ./access { Contributor }
+import ./imports
 import ./links { Link }
 
 pub fn add_routes(edit router: http.Router<Text>) {
   router.change("POST /links/:id/approve", approve)
   router.change("POST /links/:id/reject", reject)
   router.change("POST /links/:id/withdraw", withdraw)
+  router.change("POST /imports/:id/approve", approve_import)
+  router.change("POST /imports/:id/withdraw", withdraw_import)
 }
 
 fn approve(caller: Contributor, edit tx: Tx, id: Int) -> Link { act(caller, edit tx, id, :approve) }
@@ -23,6 +28,10 @@ type Action = approve | reject | withdraw
 data Actor { id: Int, is_reviewer: Bool }
 type Refusal = not_reviewer | own_link | not_author | already_decided
 
+fn Actor.of(caller: Contributor) -> Actor {
+  Actor { id: access.account_id(caller.caller), is_reviewer: access.is_reviewer(caller) }
+}
+
 fn act(caller: Contributor, edit tx: Tx, id: Int, action: Action) -> Link {
   // An approval is signed by the caller, who is a reviewer and not the link's author.
   claim if succeeds and result.status == :approved {
@@ -31,7 +40,7 @@ fn act(caller: Contributor, edit tx: Tx, id: Int, action: Action) -> Link {
       and result.approved_by != result.author_id
   }
 
-  actor = Actor { id: access.account_id(caller.caller), is_reviewer: access.is_reviewer(caller) }
+  actor = Actor.of(caller)
   rows = access.links_to_write(caller)
   link = error.found(tx.find<Link>(rows, id))
   decided = decide(link, action, actor) catch refusal { fail refusal.to_error() }
@@ -61,24 +70,73 @@ fn decide(link: Link, action: Action, actor: Actor) -> Link {
       and result.relation == link.relation
   }
 
+  actor.check_may(action, link.author_id)
   match action {
     :approve => {
-      if not actor.is_reviewer { fail Refusal.not_reviewer }
-      if actor.id == link.author_id { fail Refusal.own_link }
       if link.status != :pending { fail Refusal.already_decided }
       Link { ..link, status: :approved, approved_by: actor.id }
     }
     // An approval may turn out to be a mistake, so an approved link can still be rejected.
     :reject => {
-      if not actor.is_reviewer { fail Refusal.not_reviewer }
       if link.status is :rejected | :withdrawn { fail Refusal.already_decided }
       Link { ..link, status: :rejected, rejected_by: actor.id }
     }
     :withdraw => {
-      if actor.id != link.author_id { fail Refusal.not_author }
       if link.status != :pending { fail Refusal.already_decided }
       Link { ..link, status: :withdrawn }
     }
+  }
+}
+
+data Changed is Json { changed: Int }
+
+// An import's links all have its author, and the database keeps it so.
+fn approve_import(caller: Contributor, edit tx: Tx, id: Int) -> Changed {
+  // The caller is a reviewer, and not the import's author.
+  claim if succeeds {
+    caller.caller.role >= Int(access.Role.reviewer)
+      and any imports.find(_, _, found_id) returned found {
+        found_id == id and caller.caller.id.to_int() != found.author_id
+      }
+  }
+
+  (actor, found) = (Actor.of(caller), imports.find(edit tx, caller.caller, id))
+  actor.check_may(:approve, found.author_id) catch refusal { fail refusal.to_error() }
+  Changed {
+    changed: tx.execute_and_count("""
+      update {access.links_to_write(caller)} set status = 'approved', approved_by = {actor.id}
+      where import_id = {id} and status = 'pending'
+      """),
+  }
+}
+
+fn withdraw_import(caller: Contributor, edit tx: Tx, id: Int) -> Changed {
+  // The caller is the import's author.
+  claim if succeeds {
+    any imports.find(_, _, found_id) returned found {
+      found_id == id and caller.caller.id.to_int() == found.author_id
+    }
+  }
+
+  (actor, found) = (Actor.of(caller), imports.find(edit tx, caller.caller, id))
+  actor.check_may(:withdraw, found.author_id) catch refusal { fail refusal.to_error() }
+  Changed {
+    changed: tx.execute_and_count("""
+      update {access.links_to_write(caller)} set status = 'withdrawn'
+      where import_id = {id} and status = 'pending'
+      """),
+  }
+}
+
+// Fails unless the actor may do this to that author's links.
+fn Actor.check_may(self, action: Action, author_id: Int) {
+  match action {
+    :approve => {
+      if not @is_reviewer { fail Refusal.not_reviewer }
+      if @id == author_id { fail Refusal.own_link }
+    }
+    :reject => if not @is_reviewer { fail Refusal.not_reviewer }
+    :withdraw => if @id != author_id { fail Refusal.not_author }
   }
 }
 

@@ -2,7 +2,9 @@ import keys
 import tasks
 import server/scenarios { TestClient }
 import server/test_db
-import ./scene { add_person, admin, enter_sense, propose, with_server }
+import ./scene {
+  add_person, admin, enter_sense, glossary_a, propose, sheet_of, upload, with_server,
+}
 
 with scenarios
 with Keys, keys.KeyChecks = scene.fake_keys()
@@ -88,5 +90,81 @@ test "the database refuses an approval that no other reviewer gave, or that revi
       expect db.execute("update link set status = 'rejected', rejected_by = 1") == 1
       expect db.execute("update link set status = 'approved', rejected_by = null") fails _
     }
+  })
+}
+
+fn link_statuses() -> List<Text> {
+  test_db.rows("select status from link order by id").filter_map(row => copy row[0])
+}
+
+test "a reviewer rejects an import's bad rows, and then approves the rest" {
+  with_server(() => {
+    (ann, rex) = (add_person("ann", "contributor"), add_person("rex", "reviewer"))
+    _ = upload(ann, glossary_a())
+    _ = (upload(ann, "from_id,relation,to_id\n1,broader,3"), pending_link(ann))
+    for other in [ann, add_person("bo", "contributor"), add_person("ida", "reader")] {
+      expect other.post("/imports/1/approve", "").status() == 403
+    }
+
+    expect rex.post("/links/2/reject", "").status() == 200
+    expect rex.post("/imports/1/approve", "").body == `{"changed":1}`
+    expect rex.post("/imports/1/approve", "").body == `{"changed":0}`
+    expect ann.post("/imports/1/approve", "").status() == 403
+    expect ann.post("/imports/1/withdraw", "").body == `{"changed":0}`
+    expect link_statuses() == ["approved", "rejected", "pending", "pending"]
+    expect ann.get("/links/1").int_at("approved_by") == 3
+
+    again = upload(ann, glossary_a())
+    expect again.int_at("senses_added") == 0 and again.int_at("links_added") == 0
+    expect again.json_at("skipped")
+      == `[{"row":2,"reason":"duplicate"},{"row":3,"reason":"rejected"},{"row":4,"reason":"rejected"}]`
+
+    for action in ["approve", "withdraw"] {
+      expect rex.post("/imports/9/{action}", "").status() == 404
+    }
+  })
+}
+
+test "a reviewer's import waits for another, and its spellings join nothing" {
+  with_server(() => {
+    rex = add_person("rex", "reviewer")
+    sent = upload(rex, sheet_of([
+      "es,alta,Salida del hospital,everyday,equal,en,discharge,Release from hospital,clinical",
+      "en,discharge,Fluid from a wound,clinical,equal,fr,écoulement,Liquide d'une plaie,clinical",
+    ]))
+
+    expect sent.body == `{"id":1,"senses_added":4,"links_added":2,"skipped":[],"lookalikes":[]}`
+    expect rex.post("/imports/1/approve", "").text_at("code") == "own_link"
+    expect link_statuses() == ["pending", "pending"]
+    expect admin().post("/imports/1/approve", "").int_at("changed") == 2
+    expect rex.get("/translations?from=es&term=alta&to=en").int_at("items.0.total") == 1
+    expect rex.get("/translations?from=es&term=alta&to=fr").int_at("items.0.total") == 0
+  })
+}
+
+test "only its author withdraws an import, which can then be sent again" {
+  with_server(() => {
+    (ann, rex) = (add_person("ann", "contributor"), add_person("rex", "reviewer"))
+    sheet = sheet_of(["en,fever,Heat,everyday,equal,de,Fieber,Hitze,everyday"])
+    _ = (upload(ann, sheet), pending_link(ann))
+    expect rex.post("/imports/1/withdraw", "").text_at("code") == "not_author"
+    expect ann.post("/imports/1/withdraw", "").int_at("changed") == 1
+
+    again = upload(ann, sheet)
+    expect again.int_at("senses_added") == 0 and again.int_at("links_added") == 1
+    expect rex.post("/imports/1/approve", "").int_at("changed") == 0
+    expect link_statuses() == ["withdrawn", "pending", "pending"]
+  })
+}
+
+test "when an import is approved and withdrawn at once, all its links go the same way" {
+  with_server(() => {
+    people = [add_person("rex", "reviewer"), add_person("ann", "contributor")]
+    (_, actions) = (upload(people[1], glossary_a()), ["approve", "withdraw"])
+    changed =
+      tasks.map_index(2, i => people[i].post("/imports/1/{actions[i]}", "").int_at("changed"))
+    expect changed.sorted() == [0, 2]
+    status = if changed[0] == 2 { "approved" } else { "withdrawn" }
+    expect link_statuses() == [status, status]
   })
 }
