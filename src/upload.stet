@@ -13,8 +13,9 @@ import ./plan { End, Plan, Skip, Stored }
 import ./senses { Wording }
 
 pub fn add_routes(edit router: http.Router<Text>) {
-  // A plain `change` keeps no reply of over 1 MiB for a repeat, and lookalikes can fill far more.
-  router.with(http.Options { max_body: 5_000_000, cpu: 10s }, group => {
+  // The reply can be far larger than the upload. Five lookalikes for each of 10,000 senses can fill
+  // 250 MB, and a plain `change` keeps no more than 1 MiB for a repeat.
+  router.with(http.Options { max_body: 5_000_000, cpu: 10s, memory: 1 << 30 }, group => {
     group.change_then("POST /imports", upload, reply)
   })
 }
@@ -24,7 +25,8 @@ data Mode is http.Query { dry_run: Bool = false }
 type Outcome = sound(Summary) | faulty(List<Fault>)
 Outcome is Json
 
-// What's kept for a repeat. Its lookalikes are only ids, and a dry run has no `id`.
+// What's kept for a repeat, to make its reply from. Its lookalikes are only ids, and a dry run has
+// no `id`.
 data Summary is Json {
   id: Int?,
   senses_added: Int,
@@ -43,7 +45,12 @@ fn upload(
   mode: Mode,
   body: http.TextBody,
 ) -> http.Noted<db.NoNote, Outcome> {
-  planned = prepare(edit tx, author.caller, entries.read(body.text))
+  given = entries.read(body.text)
+
+  // In a plan that it reuses, Postgres goes through a list of values for each row that it tests.
+  // In a fresh one it hashes them.
+  _ = tx.one<Text>("select set_config('plan_cache_mode', 'force_custom_plan', true)")
+  planned = prepare(edit tx, author.caller, given)
 
   // Without this, the idempotency key would be used up.
   if mode.dry_run or not planned.faults.is_empty() { tx.rollback() }

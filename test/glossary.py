@@ -12,11 +12,12 @@ MOST_SECONDS = 10
 senses, links = [], []
 
 
-def call(path, body=None, token=TOKEN):
+def call(path, body=None, token=TOKEN, headers={}):
+    """A body of bytes is sent as it is, and any other as JSON."""
     request = urllib.request.Request(
         os.environ["URL"] + path,
-        data=None if body is None else json.dumps(body).encode(),
-        headers={"authorization": f"Bearer {token}", "content-type": "application/json"},
+        data=body if body is None or isinstance(body, bytes) else json.dumps(body).encode(),
+        headers={"authorization": f"Bearer {token}", "content-type": "application/json", **headers},
     )
     try:
         with urllib.request.urlopen(request, timeout=60) as reply:

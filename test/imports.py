@@ -1,0 +1,112 @@
+#!/usr/bin/env python3
+"""Sends the built server the largest imports, alone, together and among other writes."""
+import json
+import threading
+import time
+from concurrent.futures import ThreadPoolExecutor
+
+from glossary import MOST_SECONDS, TOKEN, call, run
+
+HEADER = (
+    "from_language,from_term,from_definition,from_register,relation,"
+    "to_language,to_term,to_definition,to_register\n"
+)
+MOST_ROWS, MOST_BYTES = 5000, 5_000_000
+
+
+def sheet(name, term=None, rows=MOST_ROWS):
+    """Rows of new senses, and blank lines to make it exactly as large as is allowed."""
+    def side(language, n):
+        return f"{language},{term or f'{name} {n}'},{name} {n} {'x' * 440},clinical"
+
+    text = HEADER + "".join(f"{side('en', n)},equal,{side('de', n)}\n" for n in range(rows))
+    return text.encode().ljust(MOST_BYTES, b"\n")
+
+
+def timed(name, path, body=b"", token=TOKEN, headers={}):
+    began = time.monotonic()
+    status, reply = call(path, body, token, headers)
+    seconds = time.monotonic() - began
+    print(f"{name}: {status}, {len(reply)} bytes in {seconds:.3f} s", flush=True)
+    assert status in (200, 201), reply
+    assert seconds < MOST_SECONDS, f"{name} took {seconds:.0f} s"
+    return json.loads(reply)
+
+
+def added(reply):
+    return reply["senses_added"], reply["links_added"]
+
+
+def add_sense(language, term, definition="definition"):
+    new = {"language": language, "term": term, "definition": definition, "register": "clinical"}
+    status, body = call("/senses", new)
+    assert status == 201, body
+    return json.loads(body)["id"]
+
+
+def limits():
+    assert call("/imports", sheet("over", rows=MOST_ROWS + 1))[0] == 413
+    # The server may hang up on a body that's too large, so this only says how large it will be.
+    assert call("/imports", b"", headers={"content-length": str(MOST_BYTES + 1)})[0] == 413
+    assert call("/senses", b"", headers={"content-length": "65537"})[0] == 413
+    assert added(timed("one row of commas", "/imports", HEADER.encode().ljust(MOST_BYTES, b","))) == (0, 0)
+
+
+def largest(reviewer):
+    assert added(timed("dry run", "/imports?dry_run=true", sheet("a"))) == (10_000, 5000)
+    first = timed("largest", "/imports", sheet("a"))
+    assert added(first) == (10_000, 5000)
+    assert len(timed("again", "/imports", sheet("a"))["skipped"]) == 5000
+    assert len(timed("its links", f"/imports/{first['id']}/links", None)["items"]) > 0
+    assert timed("approval", f"/imports/{first['id']}/approve", token=reviewer) == {"changed": 5000}
+
+
+def lookalikes():
+    """Every sense has five lookalikes, whose definitions are as long as they can be."""
+    for language in ["en", "de"] * 5:
+        add_sense(language, "same", "\U00020000" * 1000)
+
+    upload, key = sheet("b", term="same"), {"idempotency-key": "b"}
+    first = timed("largest reply", "/imports", upload, headers=key)
+    assert [len(one["senses"]) for one in first["lookalikes"]] == [5] * 10_000
+    assert timed("its repeat", "/imports", upload, headers=key) == first
+    assert added(timed("among 10,000 of one spelling", "/imports", upload)) == (0, 0)
+    assert timed("withdrawal", f"/imports/{first['id']}/withdraw") == {"changed": 5000}
+
+
+def together():
+    upload = sheet("c")
+    with ThreadPoolExecutor(2) as pool:
+        replies = pool.map(lambda _: timed("two at once", "/imports", upload), range(2))
+    assert sorted(map(added, replies)) == [(0, 0), (10_000, 5000)]
+
+
+def among_other_writes():
+    """An import conflicts with each of these, and has to finish all the same."""
+    is_done = threading.Event()
+
+    def contribute():
+        while not is_done.wait(0.02):
+            ends = {"from_id": add_sense("fr", "d"), "to_id": add_sense("es", "d")}
+            assert call("/links", {**ends, "relation": "equal"})[0] == 201
+
+    with ThreadPoolExecutor(1) as pool:
+        others = pool.submit(contribute)
+        try:
+            status, body = call("/imports", sheet("d"))
+        finally:
+            is_done.set()
+    others.result()
+    assert status == 201 and added(json.loads(body)) == (10_000, 5000), body
+
+
+def check():
+    call("/accounts", {"name": "Rex", "role": "reviewer"})
+    limits()
+    largest(json.loads(call("/accounts/2/token", {})[1])["token"])
+    lookalikes()
+    together()
+    among_other_writes()
+
+
+run(check)
