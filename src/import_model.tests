@@ -1,0 +1,220 @@
+// Compares the server with a plain model of imports, which is written from the ticket's words and
+// shares no code with it. There are few words, so that rows often meet each other.
+import json
+import keys
+import random { Rng }
+import server/scenarios { TestClient }
+import server/test_db
+import ./scene { add_person, admin, upload, with_server }
+
+with scenarios
+with Keys, keys.KeyChecks = scene.fake_keys()
+
+// A sense's or a link's id is one more than its place.
+data Word { language: Text, term: Text, definition: Text, register: Text }
+data Meaning { word: Word, is_retired: Bool = false }
+data Tie { from: Int, relation: Text, to: Int, status: Text = "pending", import_id: Int }
+data Book { senses: List<Meaning> = [], links: List<Tie> = [], imports: Int = 0 }
+
+// The side has no id if this is 0.
+data Half { id: Int, word: Word }
+data Line { from: Half, relation: Text, to: Half }
+
+data Expected {
+  book: Book,
+  faulty: List<Int> = [],
+  skipped: List<Text> = [],
+  lookalikes: List<Text> = [],
+}
+
+fn Word.is_spelled_like(self, other: Word) -> Bool {
+  @language == other.language and @term.lower_ascii() == other.term.lower_ascii()
+}
+
+fn Book.ids_where(self, fits: fn(Word) -> Bool) -> List<Int> {
+  List
+    .filled_by(@senses.size, i => i + 1)
+    .filter(id => not @senses[id - 1].is_retired and fits(@senses[id - 1].word))
+}
+
+// Returns none if the side is faulty. `before` is the book before the import.
+fn Expected.sense(edit self, before: Book, half: Half, place: Str) -> Int? {
+  alike = before.ids_where(word => word.is_spelled_like(half.word))
+  if half.id != 0 {
+    return if alike.has(half.id) { half.id } else { none }
+  }
+
+  same = @book.ids_where(word => word == half.word)
+  if not same.is_empty() {
+    return if same.size == 1 { same[0] } else { none }
+  }
+
+  @book.senses.push(Meaning { word: half.word })
+  if not alike.is_empty() { @lookalikes.push("{place} {alike.first_items(5)}") }
+  @book.senses.size
+}
+
+fn Tie.says(self, from: Int, relation: Str, to: Int) -> Bool {
+  if @from == from and @to == to { return @relation == relation }
+  @from == to
+    and @to == from
+    and "{@relation} {relation}" is "equal equal" | "broader narrower" | "narrower broader"
+}
+
+// Returns none if the row is faulty.
+fn after_line(before: Book, so_far: Expected, row: Int, line: Line) -> Expected? {
+  var next = copy so_far
+  from = try next.sense(before, line.from, "{row} from")
+  to = try next.sense(before, line.to, "{row} to")
+  if from == to { return none }
+  between =
+    next.book.links.filter(tie => [tie.from, tie.to].has(from) and [tie.from, tie.to].has(to))
+  if between.first_where(tie => tie.status is "pending" | "approved") is some(live) {
+    if not live.says(from, line.relation, to) { return none }
+    next.skipped.push("{row} duplicate")
+  } else if between.any(tie => tie.status == "rejected" and tie.says(from, line.relation, to)) {
+    next.skipped.push("{row} rejected")
+  } else {
+    next.book.links.push(Tie { from, relation: line.relation, to, import_id: before.imports + 1 })
+  }
+
+  next
+}
+
+fn after_upload(before: Book, lines: [Line]) -> Expected {
+  var expected = Expected { book: Book { ..copy before, imports: before.imports + 1 } }
+  for i, line in lines {
+    match after_line(before, expected, i + 2, line) {
+      some(next) => expected = next
+      none => expected.faulty.push(i + 2)
+    }
+  }
+
+  expected
+}
+
+fn pick(edit rng: Rng, choices: [Str]) -> Text { choices[rng.below(choices.size)] }
+
+fn any_word(edit rng: Rng) -> Word {
+  Word {
+    language: pick(edit rng, ["en", "en", "en", "de"]),
+    term: pick(edit rng, ["cold", "cold", "Cold"]),
+    definition: pick(edit rng, ["Chill", "Virus"]),
+    register: pick(edit rng, ["everyday", "everyday", "clinical"]),
+  }
+}
+
+fn any_half(edit rng: Rng, book: Book) -> Half {
+  id = if rng.below(4) == 0 { rng.below(book.senses.size + 2) } else { 0 }
+  Half { id, word: any_word(edit rng) }
+}
+
+fn Half.cells(self) -> Text {
+  id = if @id == 0 { "" } else { "{@id}" }
+  "{id},{@word.language},{@word.term},{@word.definition},{@word.register}"
+}
+
+fn check_upload(edit book: Book, ann: TestClient, lines: [Line], is_dry_run: Bool) {
+  header = ["from", "to"]
+    .map(side => "{side}_id,{side}_language,{side}_term,{side}_definition,{side}_register")
+    .join(",relation,")
+  rows = lines.map(line => "{line.from.cells()},{line.relation},{line.to.cells()}")
+  reply = upload(ann, "{header}\n{rows.join("\n")}", is_dry_run)
+  (body, expected) = (json.parse(reply.body), after_upload(book, lines))
+  if not expected.faulty.is_empty() {
+    expect reply.status() == 422
+    expect body.at("errors").items().map(one => one.at("row").int()) == expected.faulty
+    return
+  }
+
+  expect reply.status() == if is_dry_run { 200 } else { 201 }
+  expect reply.int_at("senses_added") == expected.book.senses.size - book.senses.size
+  expect reply.int_at("links_added") == expected.book.links.size - book.links.size
+  expect body.at("skipped").items().map(one => "{one.at("row").int()} {one.at("reason").text()}")
+    == expected.skipped
+  expect expected.lookalikes == body.at("lookalikes").items().map(one => {
+    ids = one.at("senses").items().map(sense => sense.at("id").int())
+    "{one.at("row").int()} {one.at("side").text()} {ids}"
+  })
+
+  if not is_dry_run { book = expected.book }
+}
+
+fn decide_import(edit book: Book, caller: TestClient, id: Int, action: Str, status: Str) {
+  var changed = 0
+  for edit tie in book.links {
+    if tie.import_id == id and tie.status == "pending" {
+      tie.status = status
+      changed += 1
+    }
+  }
+
+  expect caller.post("/imports/{id}/{action}", "").int_at("changed") == changed
+}
+
+fn take_step(edit rng: Rng, edit book: Book, ann: TestClient) {
+  match rng.below(12) {
+    0 => {
+      word = any_word(edit rng)
+      body = json.object()
+        .put("language", word.language)
+        .put("term", word.term)
+        .put("definition", word.definition)
+        .put("register", word.register)
+      expect ann.post("/senses", body.finish()).status() == 201
+      book.senses.push(Meaning { word })
+    }
+    1 if book.senses.size > 0 => {
+      at = rng.below(book.senses.size)
+      if ann.post("/senses/{at + 1}/retire", "").status() == 200 {
+        book.senses[at].is_retired = true
+      }
+    }
+    2 | 3 if book.links.size > 0 => {
+      at = rng.below(book.links.size)
+      if admin().post("/links/{at + 1}/reject", "").status() == 200 {
+        book.links[at].status = "rejected"
+      }
+    }
+    4 if book.imports > 0 => {
+      id = 1 + rng.below(book.imports)
+      decide_import(edit book, admin(), id, "approve", "approved")
+    }
+    5 if book.imports > 0 => {
+      id = 1 + rng.below(book.imports)
+      decide_import(edit book, ann, id, "withdraw", "withdrawn")
+    }
+    else => {
+      var lines = List<Line>()
+      for _ in 0..=rng.below(3) {
+        relation = pick(edit rng, ["equal", "equal", "broader", "narrower"])
+        lines.push(Line { from: any_half(edit rng, book), relation, to: any_half(edit rng, book) })
+      }
+
+      check_upload(edit book, ann, lines, is_dry_run: rng.below(4) == 0)
+    }
+  }
+}
+
+test "imports agree with a plain model" {
+  set_time_limit(2m)
+  var rng = random.new(each(0..12))
+  with_server(() => {
+    var book = Book {}
+    ann = add_person("ann", "contributor")
+    for _ in 0..80 { take_step(edit rng, edit book, ann) }
+
+    senses = test_db.rows(
+      "select concat_ws(' ', language, term, definition, register) from sense order by id"
+    )
+    expect senses.filter_map(row => copy row[0]) == book.senses.map(one => {
+      "{one.word.language} {one.word.term} {one.word.definition} {one.word.register}"
+    })
+
+    links = test_db.rows(
+      "select concat_ws(' ', from_id, relation, to_id, status, import_id) from link order by id"
+    )
+    expect links.filter_map(row => copy row[0])
+      == book.links.map(tie => "{tie.from} {tie.relation} {tie.to} {tie.status} {tie.import_id}")
+  })
+}
