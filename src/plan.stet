@@ -28,9 +28,22 @@ pub data Plan {
 // `stored` has each sense that the entries could name, once, and `existing` every link between
 // those.
 pub fn make(given: Entries, stored: [Stored], existing: [Link]) -> Plan {
+  // Each link says what its row does, between the two different senses that the row names.
+  claim every link in result.links {
+    link.from != link.to and any entry in given.valid { link.is_asked_by(entry, stored) }
+  }
+
+  // No row is lost.
+  claim result.links.size + result.skipped.size + result.faults.size
+    == given.valid.size + given.faults.size
+
   known = Known(stored)
   var plan = Plan { faults: given.faults }, said = Said(existing)
   for entry in given.valid {
+    invariant every link in plan.links {
+      link.from != link.to and any asked in given.valid { link.is_asked_by(asked, stored) }
+    }
+
     link = known.link_for(entry) catch fault {
       plan.faults.push(fault)
       continue
@@ -53,8 +66,33 @@ pub fn make(given: Entries, stored: [Stored], existing: [Link]) -> Plan {
   plan
 }
 
+spec fn NewLink.is_asked_by(self, entry: Entry, stored: [Stored]) -> Bool {
+  @row == entry.row
+    and @relation == entry.relation
+    and @from.is_named_by(entry.from, stored)
+    and @to.is_named_by(entry.to, stored)
+}
+
+// Spelling is never enough. Without an id, all of the wording has to be the same, and no other
+// sense may have it.
+spec fn End.is_named_by(self, name: Name, stored: [Stored]) -> Bool {
+  match name {
+    :by_id(reference) => self == :stored(reference.id)
+      and any sense in stored { sense.id == reference.id and not sense.is_retired }
+    :by_wording(wording) => (self == :new(wording)
+        or any sense in stored { sense.has(wording) and self == :stored(sense.id) })
+      and every sense in stored {
+        if sense.has(wording) { self == :stored(sense.id) }
+      }
+  }
+}
+
+spec fn Stored.has(self, wording: Wording) -> Bool { @wording == wording and not @is_retired }
+
 // A row that's skipped has a link already, so it has no sense to add.
 fn Plan.add(edit self, take link: NewLink) {
+  claim @links == old @links + [old link] and @skipped == old @skipped and @faults == old @faults
+
   if link.from is :new(wording) {
     _ = @senses.get_or_insert(wording, Origin { row: link.row, side: :from })
   }
@@ -71,18 +109,42 @@ fn Plan.add(edit self, take link: NewLink) {
 // It leaves out the retired senses.
 type Known { by_id: Map<Int, Wording>, by_wording: Map<Wording, List<Int>> }
 
+spec fn Known.is_index_of(self, stored: [Stored]) -> Bool {
+  (every id, _ in @by_id {
+    any sense in stored { sense.id == id and not sense.is_retired }
+  })
+    and (every wording, ids in @by_wording {
+      every id in ids {
+        any sense in stored { sense.id == id and sense.has(wording) }
+      }
+    })
+    and every sense in stored {
+      sense.is_retired or (@by_wording.get(sense.wording) is some(ids) and ids.has(sense.id))
+    }
+}
+
 fn Known.new(stored: [Stored]) -> Known {
-  var by_id = Map<Int, Wording>(), by_wording = Map<Wording, List<Int>>()
-  for sense in stored {
+  claim result.is_index_of(stored)
+
+  var known = Known { by_id: Map(), by_wording: Map() }
+  for at, sense in stored {
+    invariant known.is_index_of(stored[..at])
+
     if sense.is_retired { continue }
-    by_id[sense.id] = sense.wording
-    by_wording.get_or_insert(sense.wording, []).push(sense.id)
+    known.by_id[sense.id] = sense.wording
+    known.by_wording.get_or_insert(sense.wording, []).push(sense.id)
   }
 
-  Known { by_id, by_wording }
+  known
 }
 
 fn Known.link_for(self, entry: Entry) -> NewLink {
+  claim every stored: [Stored] {
+    if succeeds and @is_index_of(stored) {
+      result.from != result.to and result.is_asked_by(entry, stored)
+    }
+  }
+
   from = @find(entry.from, entry.row, :from)
   to = @find(entry.to, entry.row, :to)
   if from == to {
@@ -93,6 +155,10 @@ fn Known.link_for(self, entry: Entry) -> NewLink {
 }
 
 fn Known.find(self, name: Name, row: Int, side: Side) -> End {
+  claim every stored: [Stored] {
+    if succeeds and @is_index_of(stored) { result.is_named_by(name, stored) }
+  }
+
   match name {
     :by_id(reference) => {
       id = reference.id
