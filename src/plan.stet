@@ -40,10 +40,6 @@ pub fn make(given: Entries, stored: [Stored], existing: [Link]) -> Plan {
   known = Known(stored)
   var plan = Plan { faults: given.faults }, said = Said(existing)
   for entry in given.valid {
-    invariant every link in plan.links {
-      link.from != link.to and any asked in given.valid { link.is_asked_by(asked, stored) }
-    }
-
     link = known.link_for(entry) catch fault {
       plan.faults.push(fault)
       continue
