@@ -2,8 +2,8 @@
 
 ## Open questions
 
-1. **Must the header be the very first line?** The ticket says that it's row 1, and also that blank lines are ignored. Today a blank first line, or an empty upload, is a 400.
-2. **Is a row with more or fewer cells than the header broken CSV?** Today it's a 400, unless all its cells are empty, since a stray or a missing comma moves cells into the wrong columns. So is a column with no name.
+1. **Should a sense with an approved link be correctable?** The ticket makes no exception for one, but rule 5 forbids it, and the ticket doesn't lift that rule. "Cold" could become "flu" and still be called an exact translation. So today it's a 409, even for a reviewer, unless the wording stays the same. A reviewer has to reject the approved links first, and they can be proposed again after the correction.
+2. **Should an approval say which wording the reviewer read?** A pending link's senses can be corrected between the reading and the approval. Today the approval is of the wording that they have when it's made.
 
 ## Rules that must always hold
 
@@ -19,6 +19,9 @@
 10. An import is stored whole or not at all, and sending it twice, even simultaneously, adds no more senses or links than sending it once.
 11. An import never takes two senses for one because of spelling alone.
 12. Approving an import approves only its own pending links, and never for their author.
+13. A correction changes only the term and the definition, of only the sense that it names.
+14. Only a sense's author or a reviewer can correct it.
+15. A sense is found by the term that it shows.
 
 ## Other rules
 
@@ -33,12 +36,17 @@
 - Candidates with the same length and support are ordered approved first, then by less drift, and then oldest first.
 - `GET /translations` gives five senses to a page, and the first 20 candidates of each.
 - Two senses have at most one pending or approved link between them. To correct it, reject or withdraw it, and propose another.
-- Senses and links are never edited or deleted. A retired sense can still be read by its id, but isn't listed and can't be linked.
+- Senses and links are never deleted, and a link is never edited. A retired sense can still be read by its id, but isn't listed and can't be linked.
+- A link that was approved and then rejected doesn't stop a correction. A retired sense is a 409 even if it's sent the wording that it has.
+- A `null` term or definition in a correction is a 400. A 403 or a 404 comes before a 400, and a 400 before a 409.
+- A translation shows each sense as it was worded when the links were read. An upload that's repeated under its `idempotency-key` shows its lookalikes as they were worded the first time.
+- After a correction, a sheet that still has the typo adds a new sense.
 - Looking up a term ignores case, outer spaces, the kind and number of spaces between words, and invisible characters such as direction marks. In any language, the apostrophes U+0027, U+2018, U+2019 and U+02BC are one sign, full-width forms (U+FF01 to U+FF5E) are their plain ones, and i, I, ı and İ are one letter. Other accents matter. A term is shown as it was entered.
 - A language is a tag such as `en` or `pt-BR`, in any case. `pt` and `pt-BR` are different languages.
 - A term is one line of up to 200 characters, a definition of up to 1,000, and an account's name of up to 100. Each needs a character that can be seen.
 - Only the admin makes accounts, so contributors are trusted and have no quota. An account's role can't be changed, and its approvals stand after its token is revoked.
 - The admin is trusted with tokens. They can make one for any reviewer, and approve their own link in that name.
+- An import's header is its very first line, so a blank first line or an empty upload is a 400. So is a column with no name, and a row of data with more or fewer cells than the header, unless all its cells are empty.
 - An import's cells are trimmed of any kind of space. Column names, relations and registers are in lower case. A term or a definition is "exactly" a sense's only if it has the same characters, in the same case.
 - An id in an import names a sense that was stored before it, and never one that an earlier row adds.
 - A faulty row's `error` gives its first fault.
