@@ -88,3 +88,12 @@ Imports is tables.Shared { name = "import" }
 
 pub fn imports(_: Reader) -> sql.Rows<Imports> { Imports.rows().read_only() }
 pub fn imports_to_write(_: Contributor) -> sql.Writable<Imports, sql.Everyone> { Imports.rows() }
+
+pub type Corrections {}
+Corrections is tables.Shared { name = "correction" }
+
+pub fn corrections(_: Reader) -> sql.Rows<Corrections> { Corrections.rows().read_only() }
+
+pub fn corrections_to_write(_: Contributor) -> sql.Writable<Corrections, sql.Everyone> {
+  Corrections.rows()
+}

@@ -247,5 +247,47 @@ pub Migrations is db.Schema {
           where import_id is not null and status = 'pending'
         """,
     ),
+    // Each row has the words that a correction replaced. They're numbered in the order of their
+    // commits.
+    db.step(
+      "create_correction",
+      """
+        create table correction (
+          number bigint primary key,
+          sense_id bigint not null references sense,
+          old_term text not null,
+          old_definition text not null);
+        create index correction_by_sense on correction (sense_id, number)
+        """,
+    ),
+    db_rules.on_update(
+      "sense_is_reworded_on_record",
+      "sense",
+      """
+        (new.term = old.term and new.definition = old.definition) or exists (
+          select 1 from correction
+          where sense_id = old.id and old_term = old.term and old_definition = old.definition
+            and number = (select max(number) from correction where sense_id = old.id))
+        """,
+    ),
+    db_rules.on_update(
+      "approved_sense_is_never_reworded",
+      "sense",
+      """
+        (new.term = old.term and new.definition = old.definition) or not (
+          exists (select 1 from link where from_id = new.id and status = 'approved')
+          or exists (select 1 from link where to_id = new.id and status = 'approved'))
+        """,
+    ),
+    db_rules.on_update(
+      "sense_changes_only_its_words",
+      "sense",
+      """
+        new.id = old.id and new.language = old.language and new.register = old.register
+          and new.author_id = old.author_id and (new.term_key = old.term_key or new.term <> old.term)
+        """,
+    ),
+    db_rules.drop("sense_is_never_reworded"),
+    db_rules.drop("sense_keeps_its_key_id_and_author"),
   ]
 }

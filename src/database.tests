@@ -90,12 +90,36 @@ test "a reader can't become a link's approver by a change of accounts" {
 
 test "a sense keeps its key, its id and its author, and a link keeps its id" {
   with_glossary(() => {
-    rule = "sense_keeps_its_key_id_and_author"
+    rule = "sense_changes_only_its_words"
     expect outcome("update sense set term_key = 'flu' where id = 1") == rule
     expect outcome("update sense set id = 9 where id = 4") == rule
     expect outcome("update sense set author_id = 1 where id = 1") == rule
     expect outcome("update link set id = 9 where id = 1") == "link_keeps_its_id"
     expect outcome("update sense set is_retired = true where id = 4") == "done"
+  })
+}
+
+// Changes a sense's term to "flu", with a record that it was `recorded_term`.
+fn reword(id: Int, recorded_term: Str = "x") -> Text {
+  outcome("""
+    with recorded as (
+      insert into correction (number, sense_id, old_term, old_definition)
+      select (select count(*) + 1 from correction), id, {recorded_term}, definition
+      from sense where id = {id})
+    update sense set term = 'flu', term_key = 'flu' where id = {id}
+    """)
+}
+
+test "a sense is reworded only with a record of its old words, and never under an approval" {
+  with_glossary(() => {
+    for id in [1, 2] { expect reword(id) == "approved_sense_is_never_reworded" }
+    rule = "sense_is_reworded_on_record"
+    expect reword(3, recorded_term: "y") == rule
+    expect reword(3) == "done"
+
+    // An earlier record of the same words won't do.
+    expect admin().post("/senses/3/correct", `{"term":"x"}`).status() == 200
+    expect outcome("update sense set term = 'flu', term_key = 'flu' where id = 3") == rule
   })
 }
 

@@ -18,10 +18,12 @@ import ./links
 import ./senses
 import ./upload
 import ./imports
+import ./corrections
 
 fn add_routes(edit router: http.Router<Text>) {
   accounts.add_routes(edit router)
   senses.add_routes(edit router)
+  corrections.add_routes(edit router)
   links.add_routes(edit router)
   upload.add_routes(edit router)
   imports.add_routes(edit router)

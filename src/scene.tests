@@ -47,6 +47,10 @@ pub fn enter_sense(
   author.post("/senses", sense_body(language, term, register)).int_at("id")
 }
 
+pub fn correct_term(caller: TestClient, id: Int, term: Str) -> Reply {
+  caller.post("/senses/{id}/correct", json.object().put("term", term).finish())
+}
+
 pub fn propose(author: TestClient, from_id: Int, relation: Str, to_id: Int) -> Reply {
   body = json.object().put("from_id", from_id).put("to_id", to_id).put("relation", relation)
   author.post("/links", body.finish())

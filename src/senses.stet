@@ -78,8 +78,7 @@ fn add_sense(author: Contributor, edit tx: Tx, new: NewSense) -> Created<Sense> 
     """)))
 }
 
-// A sense can't be reworded, so a mistaken one is retired and entered again. The database refuses
-// that while it has a live link.
+// The database refuses this while the sense has a live link.
 fn retire_sense(caller: Contributor, edit tx: Tx, id: Int) -> Sense {
   rows = access.senses_to_write(caller)
   sense = error.found(tx.find<Sense>(rows, id))

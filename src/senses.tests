@@ -171,7 +171,7 @@ test "when a sense is retired and linked at once, only one of those happens" {
   })
 }
 
-test "the database refuses to reword a sense" {
+test "the database refuses to reword a sense, other than by a correction" {
   with_server(() => {
     _ = enter_sense(add_person("ann", "contributor"), "en", "cold")
     with db.Pool = db.new_pool(), db.Db = test_db.of_scene() {

@@ -1,0 +1,85 @@
+// Corrects a typo in a sense's term or definition.
+import error
+import json { Json }
+import sql { Row }
+import unicode
+import server/db { Tx }
+import server/http
+import server/row
+import server/verbs { Verbs }
+import ./access { Contributor }
+import ./links { Status }
+import ./senses { Definition, Sense, Term }
+import ./text
+
+pub fn add_routes(edit router: http.Router<Text>) {
+  router.change("POST /senses/:id/correct", correct_sense)
+}
+
+data Correction { term: Term? = none, definition: Definition? = none }
+Correction is Json { null_is_none = false }
+
+fn correct_sense(caller: Contributor, edit tx: Tx, id: Int, body: http.Later<Correction>) -> Sense {
+  sense = error.found(tx.find<Sense>(access.senses(caller.caller), id))
+  if sense.author_id != access.account_id(caller.caller) and not access.is_reviewer(caller) {
+    fail error.forbidden("only its author or a reviewer may correct a sense", code: "not_author")
+  }
+
+  correction = body.read()
+  if correction.term is none and correction.definition is none {
+    fail error.bad_request("send a term, a definition or both", code: "no_correction")
+  }
+
+  if sense.is_retired {
+    fail error.conflict("a retired sense can't be corrected", code: "retired")
+  }
+
+  corrected = correction.applied_to(sense)
+  if corrected == sense { return sense }
+
+  if has_approved_link(edit tx, caller, id) {
+    fail error.conflict(
+      "a reviewer approved a link to this wording, so that link has to be rejected first",
+      code: "has_approved_link",
+    )
+  }
+
+  save(edit tx, caller, sense, corrected)
+  corrected
+}
+
+fn Correction.applied_to(self, sense: Sense) -> Sense {
+  var corrected = copy sense
+  if @term is some(term) { corrected.term = unicode.trim(term) }
+  if @definition is some(definition) { corrected.definition = unicode.trim(definition) }
+  corrected
+}
+
+// This locks the pending links too. An approval doesn't read its senses, so without the lock one
+// could be answered first, and this correction still be saved as if it had come before.
+fn has_approved_link(edit tx: Tx, caller: Contributor, id: Int) -> Bool {
+  live = tx.all<Status>("""
+    select status from {access.links_to_write(caller)}
+    where (from_id = {id} or to_id = {id}) and status in ('pending', 'approved')
+    order by id for share
+    """)
+  live.has(:approved)
+}
+
+fn save(edit tx: Tx, caller: Contributor, sense: Sense, corrected: Sense) {
+  // A sequence wouldn't do for the number, since its order isn't that of the commits.
+  number = 1 + row.required(
+    tx.one<Int>("select coalesce(max(number), 0) from {access.corrections(caller.caller)}")
+  )
+  tx.execute("""
+    insert into {access.corrections_to_write(caller)} (number, sense_id, old_term, old_definition)
+    values ({number}, {sense.id}, {sense.term}, {sense.definition})
+    """)
+
+  var changes: sql.Assign<access.Senses, sql.Everyone> = "definition = {corrected.definition}"
+  if corrected.term != sense.term {
+    changes.add("term = {corrected.term}, term_key = {text.lookup_key(corrected.term)}")
+  }
+
+  tx.must_change("update {access.senses_to_write(caller)} set {changes} where id = {sense.id}")
+}
