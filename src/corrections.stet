@@ -1,4 +1,5 @@
-// Corrects a typo in a sense's term or definition.
+// Corrects a typo in a sense's term or definition. The old words are kept, so that a reply can show
+// senses as they were when the rest of it was read.
 import error
 import json { Json }
 import sql { Row }
@@ -7,7 +8,7 @@ import server/db { Tx }
 import server/http
 import server/row
 import server/verbs { Verbs }
-import ./access { Contributor }
+import ./access { Contributor, Reader }
 import ./links { Status }
 import ./senses { Definition, Sense, Term }
 import ./text
@@ -68,9 +69,7 @@ fn has_approved_link(edit tx: Tx, caller: Contributor, id: Int) -> Bool {
 
 fn save(edit tx: Tx, caller: Contributor, sense: Sense, corrected: Sense) {
   // A sequence wouldn't do for the number, since its order isn't that of the commits.
-  number = 1 + row.required(
-    tx.one<Int>("select coalesce(max(number), 0) from {access.corrections(caller.caller)}")
-  )
+  number = latest(edit tx, caller.caller) + 1
   tx.execute("""
     insert into {access.corrections_to_write(caller)} (number, sense_id, old_term, old_definition)
     values ({number}, {sense.id}, {sense.term}, {sense.definition})
@@ -82,4 +81,21 @@ fn save(edit tx: Tx, caller: Contributor, sense: Sense, corrected: Sense) {
   }
 
   tx.must_change("update {access.senses_to_write(caller)} set {changes} where id = {sense.id}")
+}
+
+// The number of the last correction that this transaction sees, or 0 if there's none.
+pub fn latest(edit tx: Tx, reader: Reader) -> Int {
+  row.required(tx.one<Int>("select coalesce(max(number), 0) from {access.corrections(reader)}"))
+}
+
+// The senses, worded as they were while `number` was the latest correction.
+pub fn senses_as_of(reader: Reader, number: Int) -> sql.Rows<Sense> {
+  """
+    select id, language, register, author_id, is_retired,
+      coalesce(old_term, term) as term, coalesce(old_definition, definition) as definition
+    from {access.senses(reader)} left join lateral (
+      select old_term, old_definition from {access.corrections(reader)}
+      where correction.sense_id = sense.id and correction.number > {number}
+      order by correction.number limit 1) as replaced on true
+    """
 }

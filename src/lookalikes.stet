@@ -4,6 +4,7 @@ import json { Json }
 import sql { Row }
 import server/db { Tx }
 import ./access { Reader }
+import ./corrections
 import ./entries { Side }
 import ./plan { Plan }
 import ./senses { Sense }
@@ -42,10 +43,17 @@ pub fn find(edit tx: Tx, reader: Reader, planned: Plan) -> List<Found> {
 
 pub data Lookalike is Json { row: Int, side: Side, senses: List<Sense> }
 
-// The senses can be read after the import's transaction, because they're never reworded. They're
-// shown as they were then, before any was retired, so that a repeat gets the same reply.
-pub fn in_full(edit tx: Tx, reader: Reader, found: [Found]) -> List<Lookalike> {
-  loaded = senses.load(edit tx, reader, found.flat_map(one => copy one.ids))
+// The senses are read after the import's transaction. They're shown as they were in it, before any
+// later correction and before any was retired, so that a repeat gets the same reply.
+pub fn in_full(
+  edit tx: Tx,
+  reader: Reader,
+  found: [Found],
+  last_correction: Int,
+) -> List<Lookalike> {
+  rows = corrections.senses_as_of(reader, last_correction)
+  ids = found.flat_map(one => copy one.ids)
+  loaded = senses.Loaded(tx.all<Sense>("select * from {rows} where id = any({ids})"))
   found.map(one => Lookalike {
     row: one.row,
     side: one.side,

@@ -99,8 +99,12 @@ fn show_sense(reader: Reader, id: Int) -> Sense {
 pub type Loaded { by_id: Map<Int, Sense> }
 
 pub fn load(edit tx: Tx, reader: Reader, ids: [Int]) -> Loaded {
+  Loaded(tx.all<Sense>("select * from {access.senses(reader)} where id = any({ids})"))
+}
+
+pub fn Loaded.new(take senses: List<Sense>) -> Loaded {
   var by_id = Map<Int, Sense>()
-  for sense in take tx.all<Sense>("select * from {access.senses(reader)} where id = any({ids})") {
+  for sense in take senses {
     id = sense.id.value
     by_id[id] = sense
   }

@@ -6,6 +6,7 @@ import server/http
 import server/row
 import server/verbs { Verbs }
 import ./access { Contributor, Reader }
+import ./corrections
 import ./entries { Entries, Fault }
 import ./links { Link, Relation }
 import ./lookalikes { Lookalike }
@@ -33,6 +34,7 @@ data Summary is Json {
   links_added: Int,
   skipped: List<Skip>,
   found: List<lookalikes.Found>,
+  last_correction: Int = 0,  // One that was kept before senses could be corrected lacks this.
 }
 
 const max_faults_shown = 100
@@ -68,6 +70,7 @@ fn upload(
     links_added: planned.links.size,
     skipped: planned.skipped,
     found,
+    last_correction: corrections.latest(edit tx, author.caller),
   }
 
   http.Noted { note: (), reply: :sound(summary) }
@@ -96,7 +99,12 @@ fn reply(author: Contributor, edit tx: Tx, outcome: Outcome) -> http.Response? {
         senses_added: summary.senses_added,
         links_added: summary.links_added,
         skipped: summary.skipped,
-        lookalikes: lookalikes.in_full(edit tx, author.caller, summary.found),
+        lookalikes: lookalikes.in_full(
+          edit tx,
+          author.caller,
+          summary.found,
+          summary.last_correction,
+        ),
       }
 
       http.json(if summary.id is none { 200 } else { 201 }, json.encode(report))

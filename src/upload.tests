@@ -79,6 +79,27 @@ test "an upload that's repeated under its key gets the first reply" {
   })
 }
 
+test "a repeated upload shows its lookalikes as they were worded the first time" {
+  with_server(() => {
+    plain = add_person("ann", "contributor")
+    ann = plain.with_header("idempotency-key", "monday")
+    for term in ["migraine", "migrane", "Migraine"] { _ = scene.enter_sense(plain, "en", term) }
+    _ = scene.correct_term(plain, 2, "MIGRAINE")
+    first = scene.upload(ann, glossary_a())
+    expect [0, 1, 2].map(i => first.text_at("lookalikes.0.senses.{i}.term"))
+      == ["migraine", "MIGRAINE", "Migraine"]
+
+    for (id, body) in [
+      (1, `{"definition":"A bad headache"}`),
+      (2, `{"term":"megrim"}`),
+      (1, `{"term":"hemicrania","definition":"Pain in half the head"}`),
+    ] {
+      expect plain.post("/senses/{id}/correct", body).status() == 200
+      expect scene.upload(ann, glossary_a()).body == first.body
+    }
+  })
+}
+
 test "whatever fails, an import is stored whole or not at all" {
   with_server(() => {
     ann = add_person("ann", "contributor").with_header("idempotency-key", "monday")
