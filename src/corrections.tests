@@ -1,4 +1,5 @@
 import keys
+import tasks
 import server/scenarios { Reply, TestClient, anonymous }
 import server/test_db
 import ./scene {
@@ -163,5 +164,63 @@ test "neither end of an approved link is reworded, until that link is rejected" 
     expect rex.post("/links/1/reject", "").status() == 200
     expect correct_term(ann, 1, "diarrhea").status() == 200
     expect propose(ann, 1, "equal", 2).text_at("status") == "pending"
+  })
+}
+
+// ## At the same moment
+
+// Gets `path` from a slow database. Over a test's runs, `change` falls between each two of the
+// server's statements. The reply has to be the one from before it or the one from after.
+fn check_read_during(path: Str, change: sql.Statement) {
+  before = admin().get(path).body
+  step = each(0..=20)
+  with db.Pool = db.new_pool(), db.Db = test_db.of_scene() {
+    _ = db.one<Int>("select 1")  // This opens the test's own connection.
+    scenarios.set_peer("sql", :slow(5ms))
+    (_, during) = tasks.all(
+      () => {
+        _ = tasks.sleep(5ms * step)
+        db.execute(change)
+      },
+      () => {
+        _ = tasks.sleep(20ms)
+        admin().get(path).body
+      },
+    )
+
+    after = admin().get(path).body
+    expect before != after and (during == before or during == after)
+
+    // The steps span the whole read.
+    if step == 0 { expect during == after }
+    if step == 20 { expect during == before }
+  }
+}
+
+const lookups: List<Text> = [
+  "/senses/1/translations?to=fr", "/translations?from=en&term=diarhea&to=fr",
+]
+
+test "a translation never shows an approved link with a word that was corrected since" {
+  with_typos(_ => {
+    expect admin().post("/links/1/approve", "").status() == 200
+    check_read_during(each(lookups), """
+      with rejected as (update link set status = 'rejected', rejected_by = 1),
+        recorded as (insert into correction values (1, 2, 'diarrhée', 'Selles liquids'))
+      update sense set term = 'toux', term_key = 'toux' where id = 2
+      """)
+  })
+}
+
+test "a translation never mixes its source's old words with a later link" {
+  with_typos(_ => {
+    check_read_during(
+      "{each(lookups)}&include_pending=true",
+      """
+        with withdrawn as (update link set status = 'withdrawn'),
+          recorded as (insert into correction values (1, 1, 'diarhea', 'Loose stools'))
+        update sense set term = 'cough', term_key = 'cough' where id = 1
+        """,
+    )
   })
 }

@@ -1,12 +1,14 @@
 // The routes that suggest translations.
 import error
 import json { Json }
-import server/db { Page }
+import sql
+import server/db { Page, Tx }
 import server/http
 import server/owned
 import server/verbs { Verbs }
-import ./access { Reader }
+import ./access { Reader, Senses }
 import ./bridge
+import ./corrections
 import ./neighborhood { Neighborhood }
 import ./network
 import ./senses { Language, Sense, Term }
@@ -42,8 +44,7 @@ fn translate_sense(
   options: Options,
   window: Window,
 ) -> Translations {
-  source = error.found(db.find<Sense>(access.senses(reader), id))
-  translate(reader, request, source, options, window)
+  translate(reader, request, access.senses(reader), id, options, window)
 }
 
 data Spelling is http.Query { from: Language, term: Term }
@@ -56,25 +57,38 @@ fn translate_term(
   options: Options,
   paging: owned.Wanted<5>,
 ) -> Page<Translations> {
-  search = senses.Search { language: spelling.from, term: spelling.term }
-  sources = db.page<Sense>(senses.matching(reader, search), "id", paging.page())
-  Page {
-    items: sources.items.map(source => translate(reader, request, source, options, Window {})),
-    next: sources.next,
-  }
+  spelled = senses.matching(reader, senses.Search { language: spelling.from, term: spelling.term })
+  sources = db.page<Sense>(spelled, "id", paging.page())
+  items = sources.items.filter_map(source => {
+    // It's left out if it has just been given another term.
+    some(
+      translate(reader, request, spelled, source.id.value, options, Window {})
+    ) catch error.Error { status: 404, .. } {
+      none
+    }
+  })
+
+  Page { items, next: sources.next }
 }
 
-// The links are read at one moment. The senses can be read later, because they're never reworded,
-// and so the search doesn't hold a connection.
+fn find_source(edit tx: Tx, among: sql.Rows<Senses>, id: Int) -> Sense {
+  error.found(tx.find<Sense>(among, id))
+}
+
+// The source and the links are read at one moment. The other senses are read later, as they were
+// worded then, so that the search doesn't hold a connection.
 fn translate(
   reader: Reader,
   request: http.Request,
-  source: Sense,
+  among: sql.Rows<Senses>,
+  id: Int,
   options: Options,
   window: Window,
 ) -> Translations {
   claim if succeeds {
-    result.source == source and result.searched_links <= options.max_links
+    result.searched_links <= options.max_links and any find_source(_, _, found_id) returned source {
+      found_id == id and result.source == source
+    }
   }
 
   claim if succeeds {
@@ -92,14 +106,18 @@ fn translate(
     }
   }
 
-  wanted = neighborhood.Wanted {
-    source: source.id.value,
-    language: options.to.lower_ascii(),
-    max_links: options.max_links,
-    include_pending: options.include_pending,
-  }
+  (source, wanted, nearby, last_correction) = db.snapshot(tx => {
+    found = find_source(edit tx, among, id)
+    asked = neighborhood.Wanted {
+      source: found.id.value,
+      language: options.to.lower_ascii(),
+      max_links: options.max_links,
+      include_pending: options.include_pending,
+    }
 
-  nearby = db.snapshot(tx => neighborhood.load(edit tx, reader, wanted))
+    (found, asked, neighborhood.load(edit tx, reader, asked), corrections.latest(edit tx, reader))
+  })
+
   (total, is_support_cut_short, is_conflict_check_cut_short, shown) = request.compute(() => {
     ranking = bridge.candidates(
       nearby.links, wanted.source, nearby.targets, nearby.depth, wanted.include_pending,
@@ -110,7 +128,8 @@ fn translate(
   })
 
   ids = shown.flat_map(candidate => suggestion.senses_named(candidate))
-  named = db.all<Sense>("select * from {access.senses(reader)} where id = any({ids})")
+  rows = corrections.senses_as_of(reader, last_correction)
+  named = db.all<Sense>("select * from {rows} where id = any({ids})")
   known = suggestion.Known(named)
   candidates = shown.map(candidate => suggestion.of(candidate, known))
 
