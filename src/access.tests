@@ -19,6 +19,7 @@ fn set_up_team(name: Str) -> Customer {
   _ = reviewer.post("/links/{links[1]}/reject", "")
   _ = contributor.post("/links/{links[2]}/withdraw", "")
   _ = contributor.post("/senses/{ids[5]}/retire", "")
+  _ = scene.correct_term(contributor, ids[4], "{name}s")
   row = "en,{name},Imported,clinical,equal,de,{name},Importiert,clinical"
   _ = scene.upload(contributor, scene.sheet_of([row]))
   _ = reader.get("/senses?after={reader.get("/senses?limit=1").text_at("next")}")

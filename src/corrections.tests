@@ -224,3 +224,68 @@ test "a translation never mixes its source's old words with a later link" {
     )
   })
 }
+
+fn first_term() -> List<List<Text?>> { test_db.rows("select term from sense where id = 1") }
+
+test "once an approval is answered, a correction that was under way changes nothing" {
+  with_typos(ann => {
+    step = each(0..=16)
+    scenarios.set_peer("sql", :slow(5ms))
+    (approved_term, status) = tasks.all(
+      () => {
+        _ = tasks.sleep(5ms * step)
+        expect admin().post("/links/1/approve", "").status() == 200
+        first_term()
+      },
+      () => {
+        _ = tasks.sleep(30ms)
+        correct_term(ann, 1, "cough").status()
+      },
+    )
+
+    expect first_term() == approved_term
+    expect status == if ids_found("cough") == [1] { 200 } else { 409 }
+
+    // The steps span the whole correction.
+    if step == 0 { expect status == 409 }
+    if step == 16 { expect status == 200 }
+  })
+}
+
+test "corrections at the same moment are all kept, and one term wins" {
+  with_typos(ann => {
+    rex = add_person("rex", "reviewer")
+    sent: List<(Int, Text)> = [
+      (1, `{"term":"diarrhea"}`),
+      (1, `{"term":"diarrhoea"}`),
+      (1, `{"definition":"Watery stools"}`),
+      (2, `{"definition":"Selles liquides"}`),
+    ]
+
+    people = [copy ann, rex]
+    statuses = tasks.map_index(sent.size, i => {
+      people[i % 2].post("/senses/{sent[i].0}/correct", sent[i].1).status()
+    })
+
+    expect statuses == [200, 200, 200, 200]
+    expect ann.get("/senses/1").text_at("definition") == "Watery stools"
+    expect ann.get("/senses/2").text_at("definition") == "Selles liquides"
+    shown = ann.get("/senses/1").text_at("term")
+    expect ids_found(shown) == [1] and ids_found("diarrhea") + ids_found("diarrhoea") == [1]
+  })
+}
+
+test "whatever fails, a correction is saved whole and once" {
+  with_typos(plain => {
+    ann = plain.with_header("idempotency-key", "k")
+    var is_acknowledged = false
+    simulate(() => is_acknowledged = correct_term(ann, 1, "diarrhea").end is :status(200))
+    saved: Sql = "select concat_ws(' ', term, term_key, (select count(*) from correction)) from sense where id = 1"
+    whole: List<List<Text?>> = [[some("diarrhea diarrhea 1")]]
+    expect test_db.rows(saved) == whole
+      or (not is_acknowledged and test_db.rows(saved) == [[some("diarhea diarhea 0")]])
+
+    expect scenarios.becomes_true(5m, () => correct_term(ann, 1, "diarrhea").end is :status(200))
+    expect test_db.rows(saved) == whole
+  })
+}

@@ -1,5 +1,6 @@
-// Compares the server with a plain model of imports, which is written from the ticket's words and
-// shares no code with it. There are few words, so that rows often meet each other.
+// Compares the server with a plain model of imports and corrections, which is written from the
+// tickets' words and shares no code with it. There are few words, so that rows often meet each
+// other.
 import json
 import keys
 import random { Rng }
@@ -98,7 +99,7 @@ fn pick(edit rng: Rng, choices: [Str]) -> Text { choices[rng.below(choices.size)
 fn any_word(edit rng: Rng) -> Word {
   Word {
     language: pick(edit rng, ["en", "en", "en", "de"]),
-    term: pick(edit rng, ["cold", "cold", "Cold"]),
+    term: pick(edit rng, ["cold", "cold", "cold", "cold", "Cold", "Cold", "cols"]),
     definition: pick(edit rng, ["Chill", "Virus"]),
     register: pick(edit rng, ["everyday", "everyday", "clinical"]),
   }
@@ -152,6 +153,34 @@ fn decide_import(edit book: Book, caller: TestClient, id: Int, action: Str, stat
   expect caller.post("/imports/{id}/{action}", "").int_at("changed") == changed
 }
 
+// Ann is every sense's author.
+fn check_correction(edit rng: Rng, edit book: Book, ann: TestClient) {
+  (id, new, fields) = (1 + rng.below(book.senses.size), any_word(edit rng), rng.below(3))
+  var word = copy book.senses[id - 1].word, body = json.object()
+  if fields != 0 {
+    word.term = new.term
+    body = body.put("term", " {new.term}")
+  }
+
+  if fields != 1 {
+    word.definition = new.definition
+    body = body.put("definition", "{new.definition} ")
+  }
+
+  is_approved = book.links.any(tie => tie.status == "approved" and [tie.from, tie.to].has(id))
+  edit sense = book.senses[id - 1]
+  is_refused = sense.is_retired or (is_approved and word != sense.word)
+  expect ann.post("/senses/{id}/correct", body.finish()).status()
+    == if is_refused { 409 } else { 200 }
+  if not is_refused { sense.word = word }
+}
+
+fn check_lookup(book: Book, word: Word) {
+  found = json.parse(admin().get("/senses?language={word.language}&term={word.term}").body)
+  expect found.at("items").items().map(sense => sense.at("id").int())
+    == book.ids_where(other => other.is_spelled_like(word))
+}
+
 fn take_step(edit rng: Rng, edit book: Book, ann: TestClient) {
   match rng.below(12) {
     0 => {
@@ -196,13 +225,19 @@ fn take_step(edit rng: Rng, edit book: Book, ann: TestClient) {
   }
 }
 
-test "imports agree with a plain model" {
+test "imports and corrections agree with a plain model" {
   set_time_limit(2m)
   var rng = random.new(each(0..12))
   with_server(() => {
     var book = Book {}
     ann = add_person("ann", "contributor")
-    for _ in 0..80 { take_step(edit rng, edit book, ann) }
+    for _ in 0..80 {
+      take_step(edit rng, edit book, ann)
+      if book.senses.size > 0 and rng.below(4) == 0 {
+        check_correction(edit rng, edit book, ann)
+        check_lookup(book, any_word(edit rng))
+      }
+    }
 
     senses = test_db.rows(
       "select concat_ws(' ', language, term, definition, register) from sense order by id"
