@@ -2,14 +2,13 @@
 // senses as they were when the rest of it was read.
 import error
 import json { Json }
-import sql { Row }
+import sql
 import unicode
 import server/db { Tx }
 import server/http
 import server/row
 import server/verbs { Verbs }
 import ./access { Contributor, Reader }
-import ./links { Status }
 import ./senses { Definition, Sense, Term }
 import ./text
 
@@ -36,16 +35,7 @@ fn correct_sense(caller: Contributor, edit tx: Tx, id: Int, body: http.Later<Cor
   }
 
   corrected = correction.applied_to(sense)
-  if corrected == sense { return sense }
-
-  if has_approved_link(edit tx, caller, id) {
-    fail error.conflict(
-      "a reviewer approved a link to this wording, so that link has to be rejected first",
-      code: "has_approved_link",
-    )
-  }
-
-  save(edit tx, caller, sense, corrected)
+  if corrected != sense { save(edit tx, caller, sense, corrected) }
   corrected
 }
 
@@ -56,17 +46,8 @@ fn Correction.applied_to(self, sense: Sense) -> Sense {
   corrected
 }
 
-// This locks the pending links too. An approval doesn't read its senses, so without the lock one
-// could be answered first, and this correction still be saved as if it had come before.
-fn has_approved_link(edit tx: Tx, caller: Contributor, id: Int) -> Bool {
-  live = tx.all<Status>("""
-    select status from {access.links_to_write(caller)}
-    where (from_id = {id} or to_id = {id}) and status in ('pending', 'approved')
-    order by id for share
-    """)
-  live.has(:approved)
-}
-
+// The database refuses this while the sense has an approved link, even one that's approved
+// meanwhile.
 fn save(edit tx: Tx, caller: Contributor, sense: Sense, corrected: Sense) {
   // A sequence wouldn't do for the number, since its order isn't that of the commits.
   number = latest(edit tx, caller.caller) + 1

@@ -153,7 +153,7 @@ test "neither end of an approved link is reworded, until that link is rejected" 
       for id in [1, 2] {
         for body in [`{"term":"Diarhea"}`, `{"definition":"Hard stools"}`] {
           refused = caller.post("/senses/{id}/correct", body)
-          expect refused.status() == 409 and refused.text_at("code") == "has_approved_link"
+          expect refused.status() == 409 and refused.text_at("error").contains("approved link")
         }
       }
     }

@@ -278,6 +278,7 @@ pub Migrations is db.Schema {
           exists (select 1 from link where from_id = new.id and status = 'approved')
           or exists (select 1 from link where to_id = new.id and status = 'approved'))
         """,
+      message: "a sense with an approved link can't be reworded until a reviewer rejects that link",
     ),
     db_rules.on_update(
       "sense_changes_only_its_words",

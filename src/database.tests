@@ -112,7 +112,10 @@ fn reword(id: Int, recorded_term: Str = "x") -> Text {
 
 test "a sense is reworded only with a record of its old words, and never under an approval" {
   with_glossary(() => {
-    for id in [1, 2] { expect reword(id) == "approved_sense_is_never_reworded" }
+    for id in [1, 2] {
+      expect reword(id).starts_with("a sense with an approved link can't be reworded")
+    }
+
     rule = "sense_is_reworded_on_record"
     expect reword(3, recorded_term: "y") == rule
     expect reword(3) == "done"

@@ -63,12 +63,13 @@ def largest(reviewer):
 
 def lookalikes():
     """Every sense has five lookalikes, whose definitions are as long as they can be."""
-    for language in ["en", "de"] * 5:
-        add_sense(language, "same", "\U00020000" * 1000)
+    ids = [add_sense(language, "same", "\U00020000" * 1000) for language in ["en", "de"] * 5]
 
     upload, key = sheet("b", term="same"), {"idempotency-key": "b"}
     first = timed("largest reply", "/imports", upload, headers=key)
     assert [len(one["senses"]) for one in first["lookalikes"]] == [5] * 10_000
+    for id in ids:
+        assert call(f"/senses/{id}/correct", {"definition": "corrected"})[0] == 200
     assert timed("its repeat", "/imports", upload, headers=key) == first
     assert added(timed("among 10,000 of one spelling", "/imports", upload)) == (0, 0)
     assert timed("withdrawal", f"/imports/{first['id']}/withdraw") == {"changed": 5000}
