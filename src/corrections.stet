@@ -20,7 +20,29 @@ data Correction { term: Term? = none, definition: Definition? = none }
 Correction is Json { null_is_none = false }
 
 fn correct_sense(caller: Contributor, edit tx: Tx, id: Int, body: http.Later<Correction>) -> Sense {
-  sense = error.found(tx.find<Sense>(access.senses(caller.caller), id))
+  // Only the sense that's named is corrected, by its author or a reviewer, and not once it's
+  // retired.
+  claim before save(_, _, saved, _) {
+    any senses.find(_, _, found_id) returned found {
+      found_id == id
+        and saved == found
+        and not found.is_retired
+        and (caller.caller.id.to_int() == found.author_id
+          or caller.caller.role >= Int(access.Role.reviewer))
+    }
+  }
+
+  // The reply differs from that sense only in its words.
+  claim if succeeds {
+    any senses.find(_, _, found_id) returned found {
+      found_id == id
+        and result == Sense { ..found, term: result.term, definition: result.definition }
+    }
+  }
+
+  claim never uses db.Db.write except [save]
+
+  sense = senses.find(edit tx, access.senses(caller.caller), id)
   if sense.author_id != access.account_id(caller.caller) and not access.is_reviewer(caller) {
     fail error.forbidden("only its author or a reviewer may correct a sense", code: "not_author")
   }
@@ -40,6 +62,10 @@ fn correct_sense(caller: Contributor, edit tx: Tx, id: Int, body: http.Later<Cor
 }
 
 fn Correction.applied_to(self, sense: Sense) -> Sense {
+  claim if @term is none { result.term == sense.term }
+  claim if @definition is none { result.definition == sense.definition }
+  claim result == Sense { ..sense, term: result.term, definition: result.definition }
+
   var corrected = copy sense
   if @term is some(term) { corrected.term = unicode.trim(term) }
   if @definition is some(definition) { corrected.definition = unicode.trim(definition) }

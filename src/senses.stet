@@ -95,6 +95,10 @@ fn show_sense(reader: Reader, id: Int) -> Sense {
   error.found(db.find<Sense>(access.senses(reader), id))
 }
 
+pub fn find(edit tx: Tx, among: sql.Rows<Senses>, id: Int) -> Sense {
+  error.found(tx.find<Sense>(among, id))
+}
+
 // Senses that were read by their ids.
 pub type Loaded { by_id: Map<Int, Sense> }
 

@@ -1,8 +1,7 @@
 // The routes that suggest translations.
-import error
 import json { Json }
 import sql
-import server/db { Page, Tx }
+import server/db { Page }
 import server/http
 import server/owned
 import server/verbs { Verbs }
@@ -59,24 +58,25 @@ fn translate_term(
 ) -> Page<Translations> {
   spelled = senses.matching(reader, senses.Search { language: spelling.from, term: spelling.term })
   sources = db.page<Sense>(spelled, "id", paging.page())
-  items = sources.items.filter_map(source => {
-    // It's left out if it has just been given another term.
-    some(
-      translate(reader, request, spelled, source.id.value, options, Window {})
-    ) catch error.Error { status: 404, .. } {
-      none
+  var items = List<Translations>()
+  for source in sources.items {
+    // A sense is left out if it has just been given another term.
+    id = source.id.value
+    answer = translate(reader, request, spelled, id, options, Window {}) catch e {
+      if e.status == 404 { continue }
+      fail e
     }
-  })
+
+    items.push(answer)
+  }
 
   Page { items, next: sources.next }
 }
 
-fn find_source(edit tx: Tx, among: sql.Rows<Senses>, id: Int) -> Sense {
-  error.found(tx.find<Sense>(among, id))
-}
+// What's read at one moment. The other senses are read later, as they were worded then, so that the
+// search doesn't hold a connection.
+data Seen { source: Sense, nearby: Neighborhood, last_correction: Int }
 
-// The source and the links are read at one moment. The other senses are read later, as they were
-// worded then, so that the search doesn't hold a connection.
 fn translate(
   reader: Reader,
   request: http.Request,
@@ -86,10 +86,10 @@ fn translate(
   window: Window,
 ) -> Translations {
   claim if succeeds {
-    result.searched_links <= options.max_links and any find_source(_, _, found_id) returned source {
-      found_id == id and result.source == source
-    }
+    any senses.find(_, _, found_id) returned source { found_id == id and result.source == source }
   }
+
+  claim if succeeds { result.searched_links <= options.max_links }
 
   claim if succeeds {
     any neighborhood.load(_, _, _) returned nearby {
@@ -97,55 +97,75 @@ fn translate(
     }
   }
 
-  // An uncertain word is never shown above one that isn't.
-  claim if succeeds {
-    every j, later in result.candidates {
-      every i in 0..j {
-        result.candidates[i].verdict != :uncertain or later.verdict == :uncertain
-      }
-    }
-  }
+  claim if succeeds { result.has_uncertain_last() }
 
-  (source, wanted, nearby, last_correction) = db.snapshot(tx => {
-    found = find_source(edit tx, among, id)
-    asked = neighborhood.Wanted {
-      source: found.id.value,
+  seen = db.snapshot(tx => {
+    source = senses.find(edit tx, among, id)
+    wanted = neighborhood.Wanted {
+      source: source.id.value,
       language: options.to.lower_ascii(),
       max_links: options.max_links,
       include_pending: options.include_pending,
     }
 
-    (found, asked, neighborhood.load(edit tx, reader, asked), corrections.latest(edit tx, reader))
+    nearby = neighborhood.load(edit tx, reader, wanted)
+    Seen { source, nearby, last_correction: corrections.latest(edit tx, reader) }
   })
 
+  suggest(reader, request, seen, options.include_pending, window)
+}
+
+fn suggest(
+  reader: Reader,
+  request: http.Request,
+  seen: Seen,
+  include_pending: Bool,
+  window: Window,
+) -> Translations {
+  claim if succeeds {
+    result.source == seen.source and result.searched_links == seen.nearby.depth
+  }
+
+  claim if succeeds { result.rests_on(seen.nearby, include_pending) }
+  claim if succeeds { result.has_uncertain_last() }
+
+  source = seen.source.id.value
+  nearby = seen.nearby
   (total, is_support_cut_short, is_conflict_check_cut_short, shown) = request.compute(() => {
-    ranking = bridge.candidates(
-      nearby.links, wanted.source, nearby.targets, nearby.depth, wanted.include_pending,
-    )
+    ranking = bridge.candidates(nearby.links, source, nearby.targets, nearby.depth, include_pending)
     all = ranking.best_first
     page = all[min(window.offset, all.size)..].first_items(window.limit)
     (all.size, ranking.is_support_cut_short, ranking.is_conflict_check_cut_short, copy page)
   })
 
   ids = shown.flat_map(candidate => suggestion.senses_named(candidate))
-  rows = corrections.senses_as_of(reader, last_correction)
+  rows = corrections.senses_as_of(reader, seen.last_correction)
   named = db.all<Sense>("select * from {rows} where id = any({ids})")
   known = suggestion.Known(named)
   candidates = shown.map(candidate => suggestion.of(candidate, known))
 
-  spec followed = network.followed(nearby.links, wanted.include_pending)
-  prove every candidate in shown { candidate.is_reached(wanted.source, followed, nearby.depth) }
-  prove every i, one in candidates { one.follows(wanted.source, followed) } by {
-    suggestion.follows_as_shown(one, shown[i], wanted.source, followed, nearby.depth)
+  spec followed = network.followed(nearby.links, include_pending)
+  prove every candidate in shown { candidate.is_reached(source, followed, nearby.depth) }
+  prove every i, one in candidates { one.follows(source, followed) } by {
+    suggestion.follows_as_shown(one, shown[i], source, followed, nearby.depth)
   }
 
   Translations {
-    source,
+    source: seen.source,
     searched_links: nearby.depth,
     is_support_cut_short,
     is_conflict_check_cut_short,
     total,
     candidates,
+  }
+}
+
+// An uncertain word is never shown above one that isn't.
+spec fn Translations.has_uncertain_last(self) -> Bool {
+  every j, later in @candidates {
+    every i in 0..j {
+      @candidates[i].verdict != :uncertain or later.verdict == :uncertain
+    }
   }
 }
 
