@@ -3,7 +3,7 @@ import tasks
 import server/scenarios { TestClient }
 import server/test_db
 import ./scene {
-  add_person, admin, enter_sense, glossary_a, propose, sheet_of, upload, with_server,
+  add_person, admin, correct_term, enter_sense, glossary_a, propose, sheet_of, upload, with_server,
 }
 
 with scenarios
@@ -166,5 +166,79 @@ test "when an import is approved and withdrawn at once, all its links go the sam
     expect changed.sorted() == [0, 2]
     status = if changed[0] == 2 { "approved" } else { "withdrawn" }
     expect link_statuses() == [status, status]
+  })
+}
+
+// ## Links whose senses were corrected
+
+test "a corrected link is approved only with its current count of corrections" {
+  with_server(() => {
+    (ann, bob) = (add_person("ann", "contributor"), add_person("bob", "contributor"))
+    rex = add_person("rex", "reviewer")
+    (cold, rhume) = (enter_sense(ann, "en", "cold"), enter_sense(bob, "fr", "rhume"))
+    proposed = propose(bob, rhume, "equal", cold)
+    for _ in 0..2 { expect correct_term(ann, cold, "flu").status() == 200 }
+    for query in ["", "?corrections=0", "?corrections=2"] {
+      refused = rex.post("/links/1/approve{query}", "")
+      expect refused.status() == 409 and refused.text_at("error").contains("read")
+    }
+
+    for count in ["-1", "x", "1.5", ""] {
+      expect rex.post("/links/1/approve?corrections={count}", "").status() == 400
+    }
+
+    expect proposed.int_at("corrections") == 0
+    link = rex.get("/links/1")
+    expect link.int_at("corrections") == 1 and link.text_at("status") == "pending"
+
+    _ = correct_term(ann, cold, "cold")
+    expect rex.post("/links/1/approve?corrections=1", "").status() == 409
+    expect rex.post("/links/1/approve?corrections=2", "").int_at("corrections") == 2
+    best = rex.get("/translations?from=fr&term=rhume&to=en")
+    expect best.text_at("items.0.candidates.0.sense.term") == "cold"
+    expect best.text_at("items.0.candidates.0.verdict") == "exact"
+  })
+}
+
+test "a correction from before a link was proposed doesn't count" {
+  with_server(() => {
+    (ann, rex) = (add_person("ann", "contributor"), add_person("rex", "reviewer"))
+    (cough, toux) = (enter_sense(ann, "en", "coff"), enter_sense(ann, "fr", "toux"))
+    expect correct_term(rex, cough, "cough").status() == 200
+    expect propose(ann, cough, "equal", toux).int_at("corrections") == 0
+    expect rex.post("/links/1/approve", "").status() == 200
+  })
+}
+
+// Ann imports three links, and Rex corrects the sense that the first two share.
+fn with_corrected_import(steps: fn(TestClient, TestClient)) {
+  with_server(() => {
+    (rex, roy) = (add_person("rex", "reviewer"), add_person("roy", "reviewer"))
+    _ = upload(
+      add_person("ann", "contributor"),
+      sheet_of([
+        "uk,гарячка,Жар,clinical,equal,en,fevr,Heat,clinical",
+        "en,fevr,Heat,clinical,equal,so,qandho,Kulayl,clinical",
+        "en,itch,A tickle,clinical,equal,fr,prurit,Démangeaison,clinical",
+      ]),
+    )
+
+    expect correct_term(rex, 2, "fever").status() == 200
+    steps(rex, roy)
+  })
+}
+
+test "a corrected import is approved only with its current count of corrections" {
+  with_corrected_import((_, roy) => {
+    for query in ["", "?corrections=2"] {
+      expect roy.post("/imports/1/approve{query}", "").status() == 409
+    }
+
+    expect roy.post("/imports/1/approve?corrections=-1", "").status() == 400
+    expect link_statuses() == ["pending", "pending", "pending"]
+    expect roy.get("/imports").int_at("items.0.corrections") == 1
+    listed = roy.get("/imports/1/links")
+    expect [0, 1, 2].map(i => listed.int_at("items.{i}.corrections")) == [1, 1, 0]
+    expect roy.post("/imports/1/approve?corrections=1", "").int_at("changed") == 3
   })
 }
