@@ -252,6 +252,33 @@ test "once an approval is answered, a correction that was under way changes noth
   })
 }
 
+test "of an approval and a correction at the same moment, only one goes through" {
+  with_typos(ann => {
+    (path, step) = (each("/links/1", "/imports/1"), each(0..=20))
+    scenarios.set_peer("sql", :slow(5ms))
+    statuses = tasks.all(
+      () => {
+        _ = tasks.sleep(5ms * step)
+        admin().post("{path}/approve", "").status()
+      },
+      () => {
+        _ = tasks.sleep(50ms)
+        correct_term(ann, 1, "cough").status()
+      },
+    )
+
+    outcome =
+      (statuses, ann.get("/links/1").text_at("status"), ann.get("/senses/1").text_at("term"))
+    is_approved = outcome == ((200, 409), "approved", "diarhea")
+    is_corrected = outcome == ((409, 200), "pending", "cough")
+    expect is_approved or is_corrected
+
+    // The steps span the whole correction.
+    if step == 0 { expect is_approved }
+    if step == 20 { expect is_corrected }
+  })
+}
+
 test "corrections at the same moment are all kept, and one term wins" {
   with_typos(ann => {
     rex = add_person("rex", "reviewer")

@@ -1,21 +1,35 @@
-// Compares the server with a plain model of imports and corrections, which is written from the
-// tickets' words and shares no code with it. There are few words, so that rows often meet each
+// Compares the server with a plain model of imports, corrections and reviews, which is written from
+// the tickets' words and shares no code with it. There are few words, so that rows often meet each
 // other.
 import json
 import keys
 import random { Rng }
 import server/scenarios { TestClient }
 import server/test_db
-import ./scene { add_person, admin, upload, with_server }
+import ./scene { add_person, admin, propose, upload, with_server }
 
 with scenarios
 with Keys, keys.KeyChecks = scene.fake_keys()
 
-// A sense's or a link's id is one more than its place.
+// The id of a sense, a link or an import is one more than its place.
 data Word { language: Text, term: Text, definition: Text, register: Text }
 data Meaning { word: Word, is_retired: Bool = false }
-data Tie { from: Int, relation: Text, to: Int, status: Text = "pending", import_id: Int }
-data Book { senses: List<Meaning> = [], links: List<Tie> = [], imports: Int = 0 }
+
+data Tie {
+  from: Int,
+  relation: Text,
+  to: Int,
+  status: Text = "pending",
+  author: Text = "ann",
+  import_id: Int?,
+  correctors: List<Text> = [],  // Who made each change to its senses, since it was proposed.
+}
+
+data Batch { corrections: Int = 0 }
+data Book { senses: List<Meaning> = [], links: List<Tie> = [], imports: List<Batch> = [] }
+
+// Ann is the only contributor, and the author of every sense and import.
+data Person { name: Text, client: TestClient }
 
 // The side has no id if this is 0.
 data Half { id: Int, word: Word }
@@ -76,14 +90,19 @@ fn after_line(before: Book, so_far: Expected, row: Int, line: Line) -> Expected?
   } else if between.any(tie => tie.status == "rejected" and tie.says(from, line.relation, to)) {
     next.skipped.push("{row} rejected")
   } else {
-    next.book.links.push(Tie { from, relation: line.relation, to, import_id: before.imports + 1 })
+    next.book.links.push(Tie {
+      from,
+      relation: line.relation,
+      to,
+      import_id: next.book.imports.size,
+    })
   }
 
   next
 }
 
 fn after_upload(before: Book, lines: [Line]) -> Expected {
-  var expected = Expected { book: Book { ..copy before, imports: before.imports + 1 } }
+  var expected = Expected { book: Book { ..copy before, imports: before.imports + [Batch {}] } }
   for i, line in lines {
     match after_line(before, expected, i + 2, line) {
       some(next) => expected = next
@@ -141,20 +160,82 @@ fn check_upload(edit book: Book, ann: TestClient, lines: [Line], is_dry_run: Boo
   if not is_dry_run { book = expected.book }
 }
 
-fn decide_import(edit book: Book, caller: TestClient, id: Int, action: Str, status: Str) {
+// Returns how many of the import's links it changed.
+fn Book.decide_import(edit self, id: Int, status: Str) -> Int {
   var changed = 0
-  for edit tie in book.links {
+  for edit tie in @links {
     if tie.import_id == id and tie.status == "pending" {
       tie.status = status
       changed += 1
     }
   }
 
-  expect caller.post("/imports/{id}/{action}", "").int_at("changed") == changed
+  changed
 }
 
-// Ann is every sense's author.
-fn check_correction(edit rng: Rng, edit book: Book, ann: TestClient) {
+// The count that a reviewer gives is often the current one, and may be any other.
+fn any_count(edit rng: Rng, current: Int) -> Int {
+  if rng.below(2) == 0 { current } else { rng.below(current + 2) }
+}
+
+fn approve(by: Person, path: Str, count: Int) -> scenarios.Reply {
+  by.client.post(
+    if count == 0 { "{path}/approve" } else { "{path}/approve?corrections={count}" },
+    "",
+  )
+}
+
+fn check_import_approval(edit book: Book, by: Person, id: Int, count: Int) {
+  reply = approve(by, "/imports/{id}", count)
+  if by.name == "ann" {
+    expect reply.status() == 403
+  } else if count != book.imports[id - 1].corrections {
+    expect reply.status() == 409
+  } else {
+    expect reply.int_at("changed") == book.decide_import(id, "approved")
+  }
+}
+
+fn check_approval(edit book: Book, by: Person, id: Int, count: Int) {
+  reply = approve(by, "/links/{id}", count)
+  edit tie = book.links[id - 1]
+  if by.name == "ann" or by.name == tie.author {
+    expect reply.status() == 403
+  } else if tie.status != "pending" or count != tie.correctors.size {
+    expect reply.status() == 409
+  } else {
+    expect reply.int_at("corrections") == count
+    tie.status = "approved"
+  }
+}
+
+fn check_rejection(edit book: Book, id: Int) {
+  reply = admin().post("/links/{id}/reject", "")
+  edit tie = book.links[id - 1]
+  if tie.status is "pending" | "approved" {
+    expect reply.int_at("corrections") == tie.correctors.size
+    tie.status = "rejected"
+  } else {
+    expect reply.status() == 409
+  }
+}
+
+fn Tie.touches(self, id: Int) -> Bool { @from == id or @to == id }
+
+fn Book.reword(edit self, id: Int, word: Word, by: Str) {
+  @senses[id - 1].word = word
+  for edit tie in @links {
+    if tie.touches(id) { tie.correctors.push(by) }
+  }
+
+  for at in 0..@imports.size {
+    if @links.any(tie => tie.import_id == at + 1 and tie.touches(id)) {
+      @imports[at].corrections += 1
+    }
+  }
+}
+
+fn check_correction(edit rng: Rng, edit book: Book, by: Person) {
   (id, new, fields) = (1 + rng.below(book.senses.size), any_word(edit rng), rng.below(3))
   var word = copy book.senses[id - 1].word, body = json.object()
   if fields != 0 {
@@ -167,12 +248,12 @@ fn check_correction(edit rng: Rng, edit book: Book, ann: TestClient) {
     body = body.put("definition", "{new.definition} ")
   }
 
-  is_approved = book.links.any(tie => tie.status == "approved" and [tie.from, tie.to].has(id))
-  edit sense = book.senses[id - 1]
+  is_approved = book.links.any(tie => tie.status == "approved" and tie.touches(id))
+  sense = book.senses[id - 1]
   is_refused = sense.is_retired or (is_approved and word != sense.word)
-  expect ann.post("/senses/{id}/correct", body.finish()).status()
+  expect by.client.post("/senses/{id}/correct", body.finish()).status()
     == if is_refused { 409 } else { 200 }
-  if not is_refused { sense.word = word }
+  if not is_refused and word != sense.word { book.reword(id, word, by.name) }
 }
 
 fn check_lookup(book: Book, word: Word) {
@@ -181,37 +262,45 @@ fn check_lookup(book: Book, word: Word) {
     == book.ids_where(other => other.is_spelled_like(word))
 }
 
+fn check_counts(book: Book) {
+  links = json.parse(admin().get("/links?limit=100").body)
+  expect links.at("items")
+      .items()
+      .map(one => (one.at("status").text(), one.at("corrections").int()))
+    == book.links.map(tie => (copy tie.status, tie.correctors.size))
+  imports = json.parse(admin().get("/imports?limit=100").body)
+  expect imports.at("items").items().map(one => one.at("corrections").int())
+    == book.imports.map(batch => batch.corrections)
+}
+
+fn add_sense(edit book: Book, ann: TestClient, word: Word) {
+  body = json.object()
+    .put("language", word.language)
+    .put("term", word.term)
+    .put("definition", word.definition)
+    .put("register", word.register)
+  expect ann.post("/senses", body.finish()).status() == 201
+  book.senses.push(Meaning { word })
+}
+
 fn take_step(edit rng: Rng, edit book: Book, ann: TestClient) {
   match rng.below(12) {
-    0 => {
-      word = any_word(edit rng)
-      body = json.object()
-        .put("language", word.language)
-        .put("term", word.term)
-        .put("definition", word.definition)
-        .put("register", word.register)
-      expect ann.post("/senses", body.finish()).status() == 201
-      book.senses.push(Meaning { word })
-    }
+    0 => add_sense(edit book, ann, any_word(edit rng))
     1 if book.senses.size > 0 => {
       at = rng.below(book.senses.size)
       if ann.post("/senses/{at + 1}/retire", "").status() == 200 {
         book.senses[at].is_retired = true
       }
     }
-    2 | 3 if book.links.size > 0 => {
-      at = rng.below(book.links.size)
-      if admin().post("/links/{at + 1}/reject", "").status() == 200 {
-        book.links[at].status = "rejected"
-      }
+    2 | 3 if book.links.size > 0 => check_rejection(edit book, 1 + rng.below(book.links.size))
+    4 if book.imports.size > 0 => {
+      (by, at) = (Person { name: "admin", client: admin() }, rng.below(book.imports.size))
+      check_import_approval(edit book, by, at + 1, book.imports[at].corrections)
     }
-    4 if book.imports > 0 => {
-      id = 1 + rng.below(book.imports)
-      decide_import(edit book, admin(), id, "approve", "approved")
-    }
-    5 if book.imports > 0 => {
-      id = 1 + rng.below(book.imports)
-      decide_import(edit book, ann, id, "withdraw", "withdrawn")
+    5 if book.imports.size > 0 => {
+      id = 1 + rng.below(book.imports.size)
+      expect ann.post("/imports/{id}/withdraw", "").int_at("changed")
+        == book.decide_import(id, "withdrawn")
     }
     else => {
       var lines = List<Line>()
@@ -234,7 +323,7 @@ test "imports and corrections agree with a plain model" {
     for _ in 0..80 {
       take_step(edit rng, edit book, ann)
       if book.senses.size > 0 and rng.below(4) == 0 {
-        check_correction(edit rng, edit book, ann)
+        check_correction(edit rng, edit book, Person { name: "ann", client: ann })
         check_lookup(book, any_word(edit rng))
       }
     }
@@ -249,7 +338,86 @@ test "imports and corrections agree with a plain model" {
     links = test_db.rows(
       "select concat_ws(' ', from_id, relation, to_id, status, import_id) from link order by id"
     )
-    expect links.filter_map(row => copy row[0])
-      == book.links.map(tie => "{tie.from} {tie.relation} {tie.to} {tie.status} {tie.import_id}")
+    expect links.filter_map(row => copy row[0]) == book.links.map(tie => {
+      "{tie.from} {tie.relation} {tie.to} {tie.status} {tie.import_id else panic("it was imported")}"
+    })
+
+    check_counts(book)
+  })
+}
+
+// Two of the senses, named by their ids.
+fn any_pair(edit rng: Rng, book: Book) -> Line {
+  from = rng.below(book.senses.size)
+  to = (from + 1 + rng.below(book.senses.size - 1)) % book.senses.size
+  Line {
+    from: Half { id: from + 1, word: book.senses[from].word },
+    relation: "equal",
+    to: Half { id: to + 1, word: book.senses[to].word },
+  }
+}
+
+fn check_proposal(edit book: Book, by: Person, from: Int, to: Int) {
+  reply = propose(by.client, from, "equal", to)
+  if book.links.any(tie => tie.status is "pending" | "approved" and tie.says(from, "equal", to)) {
+    expect reply.status() == 409
+  } else {
+    expect reply.int_at("corrections") == 0
+    book.links.push(Tie { from, relation: "equal", to, author: by.name, import_id: none })
+  }
+}
+
+// One of the last few ids up to `last`, since the older links have mostly been decided.
+fn any_recent(edit rng: Rng, last: Int) -> Int { last - rng.below(min(last, 4)) }
+
+fn take_review_step(edit rng: Rng, edit book: Book, ann: TestClient, by: Person) {
+  match rng.below(12) {
+    0..=2 => check_correction(edit rng, edit book, by)
+    3 | 4 if book.links.size > 0 => {
+      id = any_recent(edit rng, book.links.size)
+      check_approval(edit book, by, id, any_count(edit rng, book.links[id - 1].correctors.size))
+    }
+    5 | 6 if book.imports.size > 0 => {
+      id = any_recent(edit rng, book.imports.size)
+      check_import_approval(
+        edit book,
+        by,
+        id,
+        any_count(edit rng, book.imports[id - 1].corrections),
+      )
+    }
+    7 | 8 if book.links.size > 0 =>
+      check_rejection(edit book, any_recent(edit rng, book.links.size))
+    9 => {
+      pair = any_pair(edit rng, book)
+      check_proposal(edit book, by, pair.from.id, pair.to.id)
+    }
+    else => {
+      lines = [any_pair(edit rng, book), any_pair(edit rng, book)]
+      check_upload(edit book, ann, lines, is_dry_run: false)
+    }
+  }
+}
+
+// With only five senses, a link's words often change between its proposal and its review.
+test "reviews among corrections agree with a plain model" {
+  set_time_limit(2m)
+  var rng = random.new(each(0..10))
+  with_server(() => {
+    var book = Book {}
+    ann = add_person("ann", "contributor")
+    people = [
+      Person { name: "ann", client: ann },
+      Person { name: "rex", client: add_person("rex", "reviewer") },
+      Person { name: "roy", client: add_person("roy", "reviewer") },
+      Person { name: "admin", client: admin() },
+    ]
+
+    for _ in 0..5 { add_sense(edit book, ann, any_word(edit rng)) }
+    for _ in 0..80 {
+      take_review_step(edit rng, edit book, ann, people[rng.below(people.size)])
+    }
+
+    check_counts(book)
   })
 }
