@@ -2,8 +2,7 @@
 
 ## Open questions
 
-1. **Should a sense with an approved link be correctable?** The ticket makes no exception for one, but rule 5 forbids it, and the ticket doesn't lift that rule. "Cold" could become "flu" and still be called an exact translation. So today it's a 409, even for a reviewer, unless the wording stays the same. A reviewer has to reject the approved links first, and they can be proposed again after the correction.
-2. **Should an approval say which wording the reviewer read?** A pending link's senses can be corrected between the reading and the approval. Today the approval is of the wording that they have when it's made.
+None.
 
 ## Rules that must always hold
 
@@ -22,6 +21,7 @@
 13. A correction changes only the term and the definition, of only the sense that it names.
 14. Only a sense's author or a reviewer can correct it.
 15. A sense is found by the term that it shows.
+16. A link whose words changed after it was proposed is approved only by a call that gives the current count, even if a correction arrives simultaneously.
 
 ## Other rules
 
@@ -39,6 +39,8 @@
 - Senses and links are never deleted, and a link is never edited. A retired sense can still be read by its id, but isn't listed and can't be linked.
 - A link that was approved and then rejected doesn't stop a correction. A retired sense is a 409 even if it's sent the wording that it has.
 - A `null` term or definition in a correction is a 400. A 403 or a 404 comes before a 400, and a 400 before a 409.
+- A correction that puts the old words back counts as another change. One that changes nothing doesn't count.
+- In an approval, a bad `corrections` is a 400 before a reviewer's 403 or 404, and an empty one is bad. A link that has been decided says so, whatever the count. An import's count is checked even if it has no pending link.
 - A translation shows each sense as it was worded when the links were read. An upload that's repeated under its `idempotency-key` shows its lookalikes as they were worded the first time.
 - After a correction, a sheet that still has the typo adds a new sense.
 - Looking up a term ignores case, outer spaces, the kind and number of spaces between words, and invisible characters such as direction marks. In any language, the apostrophes U+0027, U+2018, U+2019 and U+02BC are one sign, full-width forms (U+FF01 to U+FF5E) are their plain ones, and i, I, ı and İ are one letter. Other accents matter. A term is shown as it was entered.

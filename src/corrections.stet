@@ -95,6 +95,21 @@ pub fn latest(edit tx: Tx, reader: Reader) -> Int {
   row.required(tx.one<Int>("select coalesce(max(number), 0) from {access.corrections(reader)}"))
 }
 
+pub data Rewording is sql.Row { link_id: Int, import_id: Int?, number: Int }
+
+// Pairs each link with each correction that has changed one of its senses since it was proposed.
+pub fn rewordings(reader: Reader) -> sql.Rows<Rewording> {
+  """
+    select link.id as link_id, link.import_id, correction.number
+    from {access.links(reader)} join {access.corrections(reader)}
+      on correction.sense_id in (link.from_id, link.to_id) and correction.number > link.proposed_after
+    """
+}
+
+pub fn count_since_proposal(edit tx: Tx, reader: Reader, link_id: Int) -> Int {
+  row.required(tx.one<Int>("select count(*) from {rewordings(reader)} where link_id = {link_id}"))
+}
+
 // The senses, worded as they were while `number` was the latest correction.
 pub fn senses_as_of(reader: Reader, number: Int) -> sql.Rows<Sense> {
   """

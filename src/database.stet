@@ -290,5 +290,13 @@ pub Migrations is db.Schema {
     ),
     db_rules.drop("sense_is_never_reworded"),
     db_rules.drop("sense_keeps_its_key_id_and_author"),
+    // The number of the latest correction when the link was proposed. That isn't known of the links
+    // that were stored already, so every correction counts as later.
+    db.step("add_proposed_after", "alter table link add proposed_after bigint not null default 0"),
+    db_rules.on_update(
+      "link_keeps_when_it_was_proposed",
+      "link",
+      "new.proposed_after = old.proposed_after",
+    ),
   ]
 }

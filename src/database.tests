@@ -138,6 +138,12 @@ test "an imported link stays in its import and its row, and has the import's aut
   })
 }
 
+test "a link can't be made to look newer than a correction" {
+  with_glossary(() => {
+    expect outcome("update link set proposed_after = 9") == "link_keeps_when_it_was_proposed"
+  })
+}
+
 test "no sense or link is deleted, even to be put back with other words" {
   with_glossary(() => {
     for id in [1, 2] {
@@ -164,7 +170,7 @@ test "every column of a sense and a link has been given a rule" {
       where table_name in ('link', 'sense') group by table_name order by table_name
       """)
     expect columns.map(row => row[0] else "") == [
-      "id from_id to_id relation status author_id approved_by rejected_by import_id import_row",
+      "id from_id to_id relation status author_id approved_by rejected_by import_id import_row proposed_after",
       "id language term term_key definition register author_id is_retired",
     ]
   })

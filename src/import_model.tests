@@ -11,7 +11,7 @@ import ./scene { add_person, admin, propose, upload, with_server }
 with scenarios
 with Keys, keys.KeyChecks = scene.fake_keys()
 
-// The id of a sense, a link or an import is one more than its place.
+// A sense's or an import's id is one more than its place.
 data Word { language: Text, term: Text, definition: Text, register: Text }
 data Meaning { word: Word, is_retired: Bool = false }
 
@@ -196,9 +196,14 @@ fn check_import_approval(edit book: Book, by: Person, id: Int, count: Int) {
   }
 }
 
-fn check_approval(edit book: Book, by: Person, id: Int, count: Int) {
-  reply = approve(by, "/links/{id}", count)
-  edit tie = book.links[id - 1]
+// A proposal that's refused uses up an id, so a link's can't be told from its place.
+fn link_path(at: Int) -> Text {
+  "/links/{admin().get("/links?limit=100").int_at("items.{at}.id")}"
+}
+
+fn check_approval(edit book: Book, by: Person, at: Int, count: Int) {
+  reply = approve(by, link_path(at), count)
+  edit tie = book.links[at]
   if by.name == "ann" or by.name == tie.author {
     expect reply.status() == 403
   } else if tie.status != "pending" or count != tie.correctors.size {
@@ -209,9 +214,9 @@ fn check_approval(edit book: Book, by: Person, id: Int, count: Int) {
   }
 }
 
-fn check_rejection(edit book: Book, id: Int) {
-  reply = admin().post("/links/{id}/reject", "")
-  edit tie = book.links[id - 1]
+fn check_rejection(edit book: Book, at: Int) {
+  reply = admin().post("{link_path(at)}/reject", "")
+  edit tie = book.links[at]
   if tie.status is "pending" | "approved" {
     expect reply.int_at("corrections") == tie.correctors.size
     tie.status = "rejected"
@@ -292,7 +297,7 @@ fn take_step(edit rng: Rng, edit book: Book, ann: TestClient) {
         book.senses[at].is_retired = true
       }
     }
-    2 | 3 if book.links.size > 0 => check_rejection(edit book, 1 + rng.below(book.links.size))
+    2 | 3 if book.links.size > 0 => check_rejection(edit book, rng.below(book.links.size))
     4 if book.imports.size > 0 => {
       (by, at) = (Person { name: "admin", client: admin() }, rng.below(book.imports.size))
       check_import_approval(edit book, by, at + 1, book.imports[at].corrections)
@@ -367,18 +372,18 @@ fn check_proposal(edit book: Book, by: Person, from: Int, to: Int) {
   }
 }
 
-// One of the last few ids up to `last`, since the older links have mostly been decided.
-fn any_recent(edit rng: Rng, last: Int) -> Int { last - rng.below(min(last, 4)) }
+// One of the last few places, since the older links have mostly been decided.
+fn any_recent(edit rng: Rng, size: Int) -> Int { size - 1 - rng.below(min(size, 4)) }
 
 fn take_review_step(edit rng: Rng, edit book: Book, ann: TestClient, by: Person) {
   match rng.below(12) {
     0..=2 => check_correction(edit rng, edit book, by)
     3 | 4 if book.links.size > 0 => {
-      id = any_recent(edit rng, book.links.size)
-      check_approval(edit book, by, id, any_count(edit rng, book.links[id - 1].correctors.size))
+      at = any_recent(edit rng, book.links.size)
+      check_approval(edit book, by, at, any_count(edit rng, book.links[at].correctors.size))
     }
     5 | 6 if book.imports.size > 0 => {
-      id = any_recent(edit rng, book.imports.size)
+      id = 1 + any_recent(edit rng, book.imports.size)
       check_import_approval(
         edit book,
         by,

@@ -14,11 +14,11 @@ test "imports are listed oldest first, with the number of links that are still p
     _ = (upload(ann, glossary_a()), upload(admin(), glossary_a()))
     expect scene.propose(ann, 1, "broader", 3).status() == 201
     expect ida.get("/imports").json_at("items")
-      == `[{"id":1,"author_id":2,"pending":2},{"id":2,"author_id":1,"pending":0}]`
+      == `[{"id":1,"author_id":2,"pending":2,"corrections":0},{"id":2,"author_id":1,"pending":0,"corrections":0}]`
 
     _ = admin().post("/links/1/approve", "")
     first = ida.get("/imports?limit=1")
-    expect first.json_at("items") == `[{"id":1,"author_id":2,"pending":1}]`
+    expect first.json_at("items") == `[{"id":1,"author_id":2,"pending":1,"corrections":0}]`
     expect ida.get("/imports?after={first.text_at("next")}").int_at("items.0.id") == 2
   })
 }
@@ -31,7 +31,7 @@ test "an import's links are listed in row order, with their senses in full" {
     expect listed.int_at("items.size") == 2 and listed.int_at("items.0.row") == 2
     (migraine, headache) = (ida.get("/senses/2"), ida.get("/senses/3"))
     expect listed.json_at("items.1")
-      == `{"id":2,"from_id":2,"to_id":3,"relation":"broader","status":"pending","author_id":2,"row":3,"from":`
+      == `{"id":2,"from_id":2,"to_id":3,"relation":"broader","status":"pending","author_id":2,"corrections":0,"row":3,"from":`
         + "{migraine.body},\"to\":{headache.body}}"
     expect listed.text_at("items.1.from.definition") == "Throbbing, one-sided headache"
     expect listed.text_at("items.1.to.term") == "madax xanuun"

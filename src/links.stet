@@ -1,5 +1,6 @@
 // A link says how the meanings of two senses compare. It's the only thing that joins them.
 import error
+import format { Flat }
 import json { Json }
 import sql { Row }
 import server/db { Page, Tx }
@@ -7,6 +8,7 @@ import server/http { Created }
 import server/owned
 import server/verbs { Verbs }
 import ./access { Contributor, Reader }
+import ./corrections
 import ./senses { Sense }
 
 pub fn add_routes(edit router: http.Router<Text>) {
@@ -45,9 +47,23 @@ pub data Link is Json, Row {
   rejected_by: Int? = none,
 }
 
+// A link as it's shown outside a route. `corrections` counts those that have changed either of its
+// senses since it was proposed.
+pub data Shown is Json, Row { link: Flat<Link>, corrections: Int }
+
+pub data Counted is Row { link: Link, corrections: Int, import_id: Int?, import_row: Int? }
+
+pub fn with_corrections(reader: Reader) -> sql.Rows<Counted> {
+  """
+    select link.*, (
+      select count(*) from {corrections.rewordings(reader)} where link_id = link.id) as corrections
+    from {access.links(reader)}
+    """
+}
+
 data NewLink is Json { from_id: Int, to_id: Int, relation: Relation }
 
-fn propose_link(author: Contributor, edit tx: Tx, new: NewLink) -> Created<Link> {
+fn propose_link(author: Contributor, edit tx: Tx, new: NewLink) -> Created<Shown> {
   if new.from_id == new.to_id {
     fail error.bad_request("a sense can't be linked to itself", code: "same_sense")
   }
@@ -56,25 +72,27 @@ fn propose_link(author: Contributor, edit tx: Tx, new: NewLink) -> Created<Link>
     _ = tx.find<Sense>(access.senses(author.caller), id) else fail error.not_found("no such sense")
   }
 
-  Created(
-    tx.execute_one<Link>("""
-      insert into {access.links_to_write(author)} (from_id, to_id, relation, author_id)
-      values ({new.from_id}, {new.to_id}, {new.relation}, {access.account_id(author.caller)})
-      on conflict do nothing returning *
-      """)
-      else fail error.conflict("those senses already have a link", code: "already_linked")
-  )
+  proposed_after = corrections.latest(edit tx, author.caller)
+  link = tx.execute_one<Link>("""
+    insert into {access.links_to_write(author)} (from_id, to_id, relation, author_id, proposed_after)
+    values (
+      {new.from_id}, {new.to_id}, {new.relation}, {access.account_id(author.caller)},
+      {proposed_after})
+    on conflict do nothing returning *
+    """)
+    else fail error.conflict("those senses already have a link", code: "already_linked")
+  Created(Shown { link: Flat(link), corrections: 0 })
 }
 
-fn show_link(reader: Reader, id: Int) -> Link {
-  error.found(db.find<Link>(access.links(reader), id))
+fn show_link(reader: Reader, id: Int) -> Shown {
+  error.found(db.find<Shown>(with_corrections(reader), id))
 }
 
 data Filter is http.Query { status: Status? = none, sense_id: Int? = none }
 
-fn list_links(reader: Reader, filter: Filter, paging: owned.Wanted<100>) -> Page<Link> {
-  var rows = access.links(reader)
+fn list_links(reader: Reader, filter: Filter, paging: owned.Wanted<100>) -> Page<Shown> {
+  var rows = with_corrections(reader)
   if filter.status is some(status) { rows = rows.where("status = {status}") }
   if filter.sense_id is some(id) { rows = rows.where("from_id = {id} or to_id = {id}") }
-  db.page<Link>(rows, "id", paging.page())
+  db.page<Shown>(rows, "id", paging.page())
 }

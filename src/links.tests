@@ -17,7 +17,7 @@ test "a new link waits for review, even if a reviewer entered it" {
 
     expect propose(rex, migraine, "broader", headache).status() == 201
     expect ida.get("/links/1").body
-      == `{"id":1,"from_id":1,"to_id":2,"relation":"broader","status":"pending","author_id":2}`
+      == `{"id":1,"from_id":1,"to_id":2,"relation":"broader","status":"pending","author_id":2,"corrections":0}`
     expect ida.get("/links/2").status() == 404
   })
 }

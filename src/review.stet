@@ -1,13 +1,15 @@
 // Reviewers approve or reject links, and an author may withdraw one that's still pending. An
 // import's pending links can be approved or withdrawn together.
 import error
+import format { Flat }
 import json { Json }
 import server/db { Tx }
 import server/http
 import server/verbs { Verbs }
 import ./access { Contributor }
+import ./corrections
 import ./imports
-import ./links { Link }
+import ./links { Link, Shown }
 
 pub fn add_routes(edit router: http.Router<Text>) {
   router.change("POST /links/:id/approve", approve)
@@ -17,41 +19,58 @@ pub fn add_routes(edit router: http.Router<Text>) {
   router.change("POST /imports/:id/withdraw", withdraw_import)
 }
 
-fn approve(caller: Contributor, edit tx: Tx, id: Int) -> Link { act(caller, edit tx, id, :approve) }
-fn reject(caller: Contributor, edit tx: Tx, id: Int) -> Link { act(caller, edit tx, id, :reject) }
+type Count = Int where it >= 0, "must be a whole number from 0"
 
-fn withdraw(caller: Contributor, edit tx: Tx, id: Int) -> Link {
+// What a link or an import showed when the reviewer read it.
+data AsRead is http.Query { corrections: Count = 0 }
+
+fn approve(caller: Contributor, edit tx: Tx, id: Int, as_read: AsRead) -> Shown {
+  act(caller, edit tx, id, :approve(as_read))
+}
+
+fn reject(caller: Contributor, edit tx: Tx, id: Int) -> Shown { act(caller, edit tx, id, :reject) }
+
+fn withdraw(caller: Contributor, edit tx: Tx, id: Int) -> Shown {
   act(caller, edit tx, id, :withdraw)
 }
 
-type Action = approve | reject | withdraw
+type Action = approve(AsRead) | reject | withdraw
 data Actor { id: Int, is_reviewer: Bool }
-type Refusal = not_reviewer | own_link | not_author | already_decided
+type Refusal = not_reviewer | own_link | not_author | already_decided | read_again
 
 fn Actor.of(caller: Contributor) -> Actor {
   Actor { id: access.account_id(caller.caller), is_reviewer: access.is_reviewer(caller) }
 }
 
-fn act(caller: Contributor, edit tx: Tx, id: Int, action: Action) -> Link {
+fn act(caller: Contributor, edit tx: Tx, id: Int, action: Action) -> Shown {
   // An approval is signed by the caller, who is a reviewer and not the link's author.
-  claim if succeeds and result.status == :approved {
+  claim if succeeds and result.link.value.status == :approved {
     caller.caller.role >= Int(access.Role.reviewer)
-      and result.approved_by == caller.caller.id.to_int()
-      and result.approved_by != result.author_id
+      and result.link.value.approved_by == caller.caller.id.to_int()
+      and result.link.value.approved_by != result.link.value.author_id
+  }
+
+  // It gave the count of corrections that the link has.
+  claim if succeeds and result.link.value.status == :approved {
+    action is :approve(as_read) and as_read.corrections == result.corrections
   }
 
   actor = Actor.of(caller)
   rows = access.links_to_write(caller)
   link = error.found(tx.find<Link>(rows, id))
-  decided = decide(link, action, actor) catch refusal { fail refusal.to_error() }
+  count = corrections.count_since_proposal(edit tx, caller.caller, id)
+  decided = decide(link, count, action, actor) catch refusal { fail refusal.to_error() }
   tx.save(rows, link, decided)
-  decided
+  Shown { link: Flat(decided), corrections: count }
 }
 
-// Returns the link as it is after the action.
-fn decide(link: Link, action: Action, actor: Actor) -> Link {
+// Returns the link as it is after the action. `count` is its number of corrections.
+fn decide(link: Link, count: Int, action: Action, actor: Actor) -> Link {
   claim succeeds == match action {
-    :approve => actor.is_reviewer and actor.id != link.author_id and link.status == :pending
+    :approve(as_read) => actor.is_reviewer
+      and actor.id != link.author_id
+      and link.status == :pending
+      and as_read.corrections == count
     :reject => actor.is_reviewer and link.status is :pending | :approved
     :withdraw => actor.id == link.author_id and link.status == :pending
   }
@@ -72,8 +91,9 @@ fn decide(link: Link, action: Action, actor: Actor) -> Link {
 
   actor.check_may(action, link.author_id)
   match action {
-    :approve => {
+    :approve(as_read) => {
       if link.status != :pending { fail Refusal.already_decided }
+      if as_read.corrections != count { fail Refusal.read_again }
       Link { ..link, status: :approved, approved_by: actor.id }
     }
     // An approval may turn out to be a mistake, so an approved link can still be rejected.
@@ -91,17 +111,20 @@ fn decide(link: Link, action: Action, actor: Actor) -> Link {
 data Changed is Json { changed: Int }
 
 // An import's links all have its author, and the database keeps it so.
-fn approve_import(caller: Contributor, edit tx: Tx, id: Int) -> Changed {
-  // The caller is a reviewer, and not the import's author.
+fn approve_import(caller: Contributor, edit tx: Tx, id: Int, as_read: AsRead) -> Changed {
+  // The caller is a reviewer, and not the import's author, and gave its count of corrections.
   claim if succeeds {
     caller.caller.role >= Int(access.Role.reviewer)
       and any imports.find(_, _, found_id) returned found {
-        found_id == id and caller.caller.id.to_int() != found.author_id
+        found_id == id
+          and caller.caller.id.to_int() != found.author_id
+          and as_read.corrections == found.corrections
       }
   }
 
   (actor, found) = (Actor.of(caller), imports.find(edit tx, caller.caller, id))
-  actor.check_may(:approve, found.author_id) catch refusal { fail refusal.to_error() }
+  actor.check_may(:approve(as_read), found.author_id) catch refusal { fail refusal.to_error() }
+  if as_read.corrections != found.corrections { fail Refusal.read_again.to_error() }
   Changed {
     changed: tx.execute_and_count("""
       update {access.links_to_write(caller)} set status = 'approved', approved_by = {actor.id}
@@ -131,7 +154,7 @@ fn withdraw_import(caller: Contributor, edit tx: Tx, id: Int) -> Changed {
 // Fails unless the actor may do this to that author's links.
 fn Actor.check_may(self, action: Action, author_id: Int) {
   match action {
-    :approve => {
+    :approve(_) => {
       if not @is_reviewer { fail Refusal.not_reviewer }
       if @id == author_id { fail Refusal.own_link }
     }
@@ -146,5 +169,9 @@ fn Refusal.to_error(self) -> error.Error {
     :own_link => error.forbidden("another reviewer has to approve your link", code: "own_link")
     :not_author => error.forbidden("only its author may withdraw a link", code: "not_author")
     :already_decided => error.conflict("that link has been decided", code: "already_decided")
+    :read_again => error.conflict(
+      "that isn't the current count of corrections, so read again before approving",
+      code: "read_again",
+    )
   }
 }

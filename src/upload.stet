@@ -152,6 +152,7 @@ data LinkRow is Row {
   author_id: Int,
   import_id: Int,
   import_row: Int,
+  proposed_after: Int,
 }
 
 // Returns the import's id.
@@ -176,6 +177,7 @@ fn save(edit tx: Tx, author: Contributor, planned: Plan) -> Int {
     new_senses.push(SenseRow { id, wording, author_id })
   }
 
+  proposed_after = corrections.latest(edit tx, author.caller)
   _ = tx.insert_all(access.senses_to_write(author), new_senses)
   _ = tx.insert_all(
     access.links_to_write(author),
@@ -186,6 +188,7 @@ fn save(edit tx: Tx, author: Contributor, planned: Plan) -> Int {
       author_id,
       import_id,
       import_row: link.row,
+      proposed_after,
     }),
   )
 

@@ -34,7 +34,7 @@ test "a dry run stores nothing, and the real run adds what it said, for review" 
     done = scene.upload(ann, "\u{feff}" + glossary_a().replace("\n", "\r\n"))
     expect done.status() == 201 and done.body == "\{\"id\":1,{figures}}"
     expect ann.get("/links/2").body
-      == `{"id":2,"from_id":2,"to_id":3,"relation":"broader","status":"pending","author_id":2}`
+      == `{"id":2,"from_id":2,"to_id":3,"relation":"broader","status":"pending","author_id":2,"corrections":0}`
 
     path = "/translations?from=uk&to=so&term={"мігрень".percent_encode()}"
     expect ann.get(path).int_at("items.0.total") == 0

@@ -34,12 +34,12 @@ def hub(last_status):
 
 
 def beside_approval(pool, reviewer, link_id, id):
-    """The term that's shown once the approval is answered is the one that stays."""
+    """Only one goes through, and the term that's shown once the approval is answered stays."""
     correction = pool.submit(correct, id, {"term": "corrected"})
-    assert call(f"/links/{link_id}/approve", {}, reviewer)[0] == 200
-    approved = term(id)
-    assert (correction.result(), approved) in [(200, "corrected"), (409, "term")]
-    assert term(id) == approved
+    approval = call(f"/links/{link_id}/approve", {}, reviewer)[0]
+    shown = term(id)
+    assert (approval, correction.result(), shown) in [(409, 200, "corrected"), (200, 409, "term")]
+    assert term(id) == shown
 
 
 def check():
