@@ -210,6 +210,21 @@ test "a correction from before a link was proposed doesn't count" {
   })
 }
 
+test "nobody approves a link whose words they changed, not even the admin" {
+  with_server(() => {
+    (ann, roy) = (add_person("ann", "contributor"), add_person("roy", "reviewer"))
+    corrector = if each(true, false) { add_person("rex", "reviewer") } else { admin() }
+    (rash, eruption) = (enter_sense(ann, "en", "rash"), enter_sense(ann, "fr", "éruptoin"))
+    _ = propose(ann, rash, "equal", eruption)
+    expect correct_term(corrector, eruption, "éruption").status() == 200
+    for query in ["?corrections=1", ""] {
+      expect corrector.post("/links/1/approve{query}", "").status() == 403
+    }
+
+    expect roy.post("/links/1/approve?corrections=1", "").status() == 200
+  })
+}
+
 // Ann imports three links, and Rex corrects the sense that the first two share.
 fn with_corrected_import(steps: fn(TestClient, TestClient)) {
   with_server(() => {
@@ -240,5 +255,14 @@ test "a corrected import is approved only with its current count of corrections"
     listed = roy.get("/imports/1/links")
     expect [0, 1, 2].map(i => listed.int_at("items.{i}.corrections")) == [1, 1, 0]
     expect roy.post("/imports/1/approve?corrections=1", "").int_at("changed") == 3
+  })
+}
+
+test "approving an import leaves pending the links whose words the reviewer changed" {
+  with_corrected_import((rex, roy) => {
+    expect rex.post("/imports/1/approve", "").status() == 409
+    expect rex.post("/imports/1/approve?corrections=1", "").int_at("changed") == 1
+    expect link_statuses() == ["pending", "pending", "approved"]
+    expect roy.post("/imports/1/approve?corrections=1", "").int_at("changed") == 2
   })
 }
