@@ -138,6 +138,16 @@ test "an imported link stays in its import and its row, and has the import's aut
   })
 }
 
+test "a link isn't approved in the name of someone who changed either of its senses" {
+  with_glossary(() => {
+    _ = propose(add_person("bo", "contributor"), 3, "equal", 4)
+    expect scene.correct_term(admin(), each(3, 4), "y").status() == 200
+    expect outcome("update link set status = 'approved', approved_by = 1 where id = 3")
+      == "no_approval_of_own_words"
+    expect outcome("update link set status = 'approved', approved_by = 3 where id = 3") == "done"
+  })
+}
+
 test "a link can't be made to look newer than a correction" {
   with_glossary(() => {
     expect outcome("update link set proposed_after = 9") == "link_keeps_when_it_was_proposed"

@@ -160,11 +160,11 @@ fn check_upload(edit book: Book, ann: TestClient, lines: [Line], is_dry_run: Boo
   if not is_dry_run { book = expected.book }
 }
 
-// Returns how many of the import's links it changed.
-fn Book.decide_import(edit self, id: Int, status: Str) -> Int {
+// Decides the import's pending links that `may` allows, and returns how many those were.
+fn Book.decide_import(edit self, id: Int, status: Str, may: fn(Tie) -> Bool) -> Int {
   var changed = 0
   for edit tie in @links {
-    if tie.import_id == id and tie.status == "pending" {
+    if tie.import_id == id and tie.status == "pending" and may(tie) {
       tie.status = status
       changed += 1
     }
@@ -192,7 +192,8 @@ fn check_import_approval(edit book: Book, by: Person, id: Int, count: Int) {
   } else if count != book.imports[id - 1].corrections {
     expect reply.status() == 409
   } else {
-    expect reply.int_at("changed") == book.decide_import(id, "approved")
+    expect reply.int_at("changed")
+      == book.decide_import(id, "approved", tie => not tie.correctors.has(by.name))
   }
 }
 
@@ -204,7 +205,7 @@ fn link_path(at: Int) -> Text {
 fn check_approval(edit book: Book, by: Person, at: Int, count: Int) {
   reply = approve(by, link_path(at), count)
   edit tie = book.links[at]
-  if by.name == "ann" or by.name == tie.author {
+  if by.name == "ann" or by.name == tie.author or tie.correctors.has(by.name) {
     expect reply.status() == 403
   } else if tie.status != "pending" or count != tie.correctors.size {
     expect reply.status() == 409
@@ -305,7 +306,7 @@ fn take_step(edit rng: Rng, edit book: Book, ann: TestClient) {
     5 if book.imports.size > 0 => {
       id = 1 + rng.below(book.imports.size)
       expect ann.post("/imports/{id}/withdraw", "").int_at("changed")
-        == book.decide_import(id, "withdrawn")
+        == book.decide_import(id, "withdrawn", _ => true)
     }
     else => {
       var lines = List<Line>()
