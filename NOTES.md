@@ -2,7 +2,7 @@
 
 ## Open questions
 
-None.
+1. **May anyone approve a pending link whose sense was corrected before corrections had authors?** The ticket speaks only of an unknown order, but who made those corrections is unknown too, and rule 17 has to hold. So today nobody may, and the link has to be proposed again.
 
 ## Rules that must always hold
 
@@ -22,6 +22,7 @@ None.
 14. Only a sense's author or a reviewer can correct it.
 15. A sense is found by the term that it shows.
 16. A link whose words changed after it was proposed is approved only by a call that gives the current count, even if a correction arrives simultaneously.
+17. Nobody approves a link whose words they changed after it was proposed.
 
 ## Other rules
 
@@ -40,7 +41,8 @@ None.
 - A link that was approved and then rejected doesn't stop a correction. A retired sense is a 409 even if it's sent the wording that it has.
 - A `null` term or definition in a correction is a 400. A 403 or a 404 comes before a 400, and a 400 before a 409.
 - A correction that puts the old words back counts as another change. One that changes nothing doesn't count.
-- In an approval, a bad `corrections` is a 400 before a reviewer's 403 or 404, and an empty one is bad. A link that has been decided says so, whatever the count. An import's count is checked even if it has no pending link.
+- In an approval, a bad `corrections` is a 400 before a reviewer's 403 or 404, and an empty one is bad. A 403 comes before any 409, and a link that has been decided says so, whatever the count. An import's count is checked even if it has no pending link.
+- Someone who changed a link's words can still reject it, and can approve a new link between the same senses.
 - A translation shows each sense as it was worded when the links were read. An upload that's repeated under its `idempotency-key` shows its lookalikes as they were worded the first time.
 - After a correction, a sheet that still has the typo adds a new sense.
 - Looking up a term ignores case, outer spaces, the kind and number of spaces between words, and invisible characters such as direction marks. In any language, the apostrophes U+0027, U+2018, U+2019 and U+02BC are one sign, full-width forms (U+FF01 to U+FF5E) are their plain ones, and i, I, ı and İ are one letter. Other accents matter. A term is shown as it was entered.

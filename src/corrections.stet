@@ -78,8 +78,10 @@ fn save(edit tx: Tx, caller: Contributor, sense: Sense, corrected: Sense) {
   // A sequence wouldn't do for the number, since its order isn't that of the commits.
   number = latest(edit tx, caller.caller) + 1
   tx.execute("""
-    insert into {access.corrections_to_write(caller)} (number, sense_id, old_term, old_definition)
-    values ({number}, {sense.id}, {sense.term}, {sense.definition})
+    insert into {access.corrections_to_write(caller)}
+      (number, sense_id, old_term, old_definition, author_id)
+    values (
+      {number}, {sense.id}, {sense.term}, {sense.definition}, {access.account_id(caller.caller)})
     """)
 
   var changes: sql.Assign<access.Senses, sql.Everyone> = "definition = {corrected.definition}"
@@ -95,19 +97,20 @@ pub fn latest(edit tx: Tx, reader: Reader) -> Int {
   row.required(tx.one<Int>("select coalesce(max(number), 0) from {access.corrections(reader)}"))
 }
 
-pub data Rewording is sql.Row { link_id: Int, import_id: Int?, number: Int }
+// The author is the correction's. An old one has none, and may have been anyone's.
+pub data Rewording is sql.Row { link_id: Int, import_id: Int?, number: Int, author_id: Int? }
 
 // Pairs each link with each correction that has changed one of its senses since it was proposed.
 pub fn rewordings(reader: Reader) -> sql.Rows<Rewording> {
   """
-    select link.id as link_id, link.import_id, correction.number
+    select link.id as link_id, link.import_id, correction.number, correction.author_id
     from {access.links(reader)} join {access.corrections(reader)}
       on correction.sense_id in (link.from_id, link.to_id) and correction.number > link.proposed_after
     """
 }
 
-pub fn count_since_proposal(edit tx: Tx, reader: Reader, link_id: Int) -> Int {
-  row.required(tx.one<Int>("select count(*) from {rewordings(reader)} where link_id = {link_id}"))
+pub fn since_proposal(edit tx: Tx, reader: Reader, link_id: Int) -> List<Rewording> {
+  tx.all<Rewording>("select * from {rewordings(reader)} where link_id = {link_id}")
 }
 
 // The senses, worded as they were while `number` was the latest correction.

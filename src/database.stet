@@ -298,5 +298,23 @@ pub Migrations is db.Schema {
       "link",
       "new.proposed_after = old.proposed_after",
     ),
+    // The corrections that were stored already have no author, so they may be anyone's.
+    db.step(
+      "add_correction_author",
+      "alter table correction add author_id bigint references account",
+    ),
+    db_rules.on_update(
+      "no_approval_of_own_words",
+      "link",
+      """
+        old.status = 'approved' or new.status <> 'approved' or not (
+          exists (
+            select 1 from correction where sense_id = new.from_id and number > new.proposed_after
+              and (author_id is null or author_id = new.approved_by))
+          or exists (
+            select 1 from correction where sense_id = new.to_id and number > new.proposed_after
+              and (author_id is null or author_id = new.approved_by)))
+        """,
+    ),
   ]
 }

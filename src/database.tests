@@ -285,3 +285,41 @@ test "a stored term is found by ordinary typing after an upgrade, and shown as i
     }
   })
 }
+
+// Runs the server on a database from before it recorded who made a correction, and when. Import 1
+// has the pending links 1, between senses 1 and 2, and 2, between 3 and 4. Link 3 joins 2 and 3,
+// and is rejected. Sense 2 has been corrected, and the import's author is the admin.
+fn with_old_correction(steps: fn()) {
+  test_db.run(server.main, Migrations.steps[..37], autostart: false, () => {
+    expect outcome("""
+      with senses as (
+          insert into sense (language, term, term_key, definition, register, author_id)
+          select unnest(array['en', 'de', 'fr', 'es']), 'x', 'x', 'x', 'clinical', 1),
+        imports as (insert into import (author_id) values (1)),
+        corrections as (insert into correction values (1, 2, 'y', 'x'))
+      insert into link (from_id, to_id, relation, author_id, import_id, import_row)
+      values (1, 2, 'equal', 1, 1, 2), (3, 4, 'equal', 1, 1, 3), (2, 3, 'equal', 1, 1, 4)
+      """)
+      == "done"
+    expect outcome("update link set status = 'rejected', rejected_by = 1 where id = 3") == "done"
+    start_server()
+    steps()
+  })
+}
+
+test "after an upgrade, a link with an old correction has to be proposed again" {
+  with_old_correction(() => {
+    rex = add_person("rex", "reviewer")
+    expect [1, 2, 3].map(id => rex.get("/links/{id}").int_at("corrections")) == [1, 0, 1]
+    expect rex.post("/links/1/approve?corrections=1", "").text_at("code") == "unknown_corrector"
+    expect outcome("update link set status = 'approved', approved_by = 2 where id = 1")
+      == "no_approval_of_own_words"
+    expect rex.post("/imports/1/approve", "").text_at("code") == "read_again"
+    expect rex.post("/imports/1/approve?corrections=1", "").int_at("changed") == 1
+    expect rex.get("/links/1").text_at("status") == "pending"
+
+    expect admin().post("/imports/1/withdraw", "").int_at("changed") == 1
+    expect scene.upload(admin(), "from_id,relation,to_id\n1,equal,2").int_at("links_added") == 1
+    expect rex.post("/imports/2/approve", "").int_at("changed") == 1
+  })
+}

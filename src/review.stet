@@ -7,7 +7,7 @@ import server/db { Tx }
 import server/http
 import server/verbs { Verbs }
 import ./access { Contributor }
-import ./corrections
+import ./corrections { Rewording }
 import ./imports
 import ./links { Link, Shown }
 
@@ -36,7 +36,15 @@ fn withdraw(caller: Contributor, edit tx: Tx, id: Int) -> Shown {
 
 type Action = approve(AsRead) | reject | withdraw
 data Actor { id: Int, is_reviewer: Bool }
-type Refusal = not_reviewer | own_link | not_author | already_decided | read_again
+
+type Refusal =
+  | not_reviewer
+  | own_link
+  | own_words
+  | unknown_corrector
+  | not_author
+  | already_decided
+  | read_again
 
 fn Actor.of(caller: Contributor) -> Actor {
   Actor { id: access.account_id(caller.caller), is_reviewer: access.is_reviewer(caller) }
@@ -50,27 +58,35 @@ fn act(caller: Contributor, edit tx: Tx, id: Int, action: Action) -> Shown {
       and result.link.value.approved_by != result.link.value.author_id
   }
 
-  // It gave the count of corrections that the link has.
+  // They gave the number of the link's corrections, and each of those is someone else's.
   claim if succeeds and result.link.value.status == :approved {
-    action is :approve(as_read) and as_read.corrections == result.corrections
+    any corrections.since_proposal(_, _, link_id) returned found {
+      link_id == id
+        and action is :approve(as_read)
+        and as_read.corrections == found.size
+        and every one in found {
+          one.author_id is some(by) and by != caller.caller.id.to_int()
+        }
+    }
   }
 
   actor = Actor.of(caller)
   rows = access.links_to_write(caller)
   link = error.found(tx.find<Link>(rows, id))
-  count = corrections.count_since_proposal(edit tx, caller.caller, id)
-  decided = decide(link, count, action, actor) catch refusal { fail refusal.to_error() }
+  rewordings = corrections.since_proposal(edit tx, caller.caller, id)
+  decided = decide(link, rewordings, action, actor) catch refusal { fail refusal.to_error() }
   tx.save(rows, link, decided)
-  Shown { link: Flat(decided), corrections: count }
+  Shown { link: Flat(decided), corrections: rewordings.size }
 }
 
-// Returns the link as it is after the action. `count` is its number of corrections.
-fn decide(link: Link, count: Int, action: Action, actor: Actor) -> Link {
+// Returns the link as it is after the action.
+fn decide(link: Link, rewordings: [Rewording], action: Action, actor: Actor) -> Link {
   claim succeeds == match action {
     :approve(as_read) => actor.is_reviewer
       and actor.id != link.author_id
       and link.status == :pending
-      and as_read.corrections == count
+      and as_read.corrections == rewordings.size
+      and every one in rewordings { one.author_id is some(by) and by != actor.id }
     :reject => actor.is_reviewer and link.status is :pending | :approved
     :withdraw => actor.id == link.author_id and link.status == :pending
   }
@@ -92,8 +108,10 @@ fn decide(link: Link, count: Int, action: Action, actor: Actor) -> Link {
   actor.check_may(action, link.author_id)
   match action {
     :approve(as_read) => {
+      if rewordings.any(one => one.author_id == actor.id) { fail Refusal.own_words }
+      if rewordings.any(one => one.author_id is none) { fail Refusal.unknown_corrector }
       if link.status != :pending { fail Refusal.already_decided }
-      if as_read.corrections != count { fail Refusal.read_again }
+      if as_read.corrections != rewordings.size { fail Refusal.read_again }
       Link { ..link, status: :approved, approved_by: actor.id }
     }
     // An approval may turn out to be a mistake, so an approved link can still be rejected.
@@ -128,7 +146,10 @@ fn approve_import(caller: Contributor, edit tx: Tx, id: Int, as_read: AsRead) ->
   Changed {
     changed: tx.execute_and_count("""
       update {access.links_to_write(caller)} set status = 'approved', approved_by = {actor.id}
-      where import_id = {id} and status = 'pending'
+      where import_id = {id} and status = 'pending' and id not in (
+        select reworded.link_id from {corrections.rewordings(caller.caller)} reworded
+        where reworded.import_id = {id}
+          and (reworded.author_id is null or reworded.author_id = {actor.id}))
       """),
   }
 }
@@ -167,6 +188,14 @@ fn Refusal.to_error(self) -> error.Error {
   match self {
     :not_reviewer => error.forbidden("only a reviewer may do that", code: "not_reviewer")
     :own_link => error.forbidden("another reviewer has to approve your link", code: "own_link")
+    :own_words => error.forbidden(
+      "another reviewer has to approve a link whose words you changed",
+      code: "own_words",
+    )
+    :unknown_corrector => error.forbidden(
+      "there's no record of who changed that link's words, so it has to be proposed again",
+      code: "unknown_corrector",
+    )
     :not_author => error.forbidden("only its author may withdraw a link", code: "not_author")
     :already_decided => error.conflict("that link has been decided", code: "already_decided")
     :read_again => error.conflict(
