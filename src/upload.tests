@@ -148,6 +148,36 @@ test "a retired sense can't be named by its id, and its wording adds a new one" 
   })
 }
 
+test "a row is faulty if its id is one meaning of a word, and its definition is another's" {
+  with_server(() => {
+    (ann, bob) = (add_person("ann", "contributor"), add_person("bob", "contributor"))
+    for definition in ["Fluid from a wound", "Release from hospital"] {
+      _ = ann.post(
+        "/senses",
+        scene.sense_body("en", "discharge").replace("What en means by it", definition),
+      )
+    }
+
+    header =
+      "from_language,from_term,from_definition,from_register,relation,to_id,to_term,to_definition"
+    alta = "{header}\nes,alta,Salida del hospital,clinical,equal"
+    for term in ["discharge", ""] {
+      expect faulty_rows(scene.upload(bob, "{alta},1,{term},Release from hospital")) == [2]
+    }
+
+    expect counts() == ["2", "0", "0"]
+    for cells in [
+      "2,,Release from hospital",
+      "1,,Fluid that leaks from a wound",
+      "1,,",
+      "1,,\u{0}",
+    ] {
+      tried = scene.upload(bob, "{alta},{cells}", is_dry_run: true)
+      expect tried.status() == 200 and added(tried) == (1, 1)
+    }
+  })
+}
+
 test "an upload is refused for its sender, its form or its size" {
   with_server(() => {
     ann = add_person("ann", "contributor")
