@@ -52,11 +52,19 @@ fn Book.ids_where(self, fits: fn(Word) -> Bool) -> List<Int> {
     .filter(id => not @senses[id - 1].is_retired and fits(@senses[id - 1].word))
 }
 
-// Returns none if the side is faulty. `before` is the book before the import.
-fn Expected.sense(edit self, before: Book, half: Half, place: Str) -> Int? {
+// Returns none if the side is faulty. `before` is the book before the import, and `above` the book
+// before this row.
+fn Expected.sense(edit self, before: Book, above: Book, half: Half, place: Str) -> Int? {
   alike = before.ids_where(word => word.is_spelled_like(half.word))
   if half.id != 0 {
-    return if alike.has(half.id) { half.id } else { none }
+    meant = above.ids_where(
+      word => word.is_spelled_like(half.word) and word.definition == half.word.definition
+    )
+    return if alike.has(half.id) and (meant.is_empty() or meant.has(half.id)) {
+      half.id
+    } else {
+      none
+    }
   }
 
   same = @book.ids_where(word => word == half.word)
@@ -79,8 +87,8 @@ fn Tie.says(self, from: Int, relation: Str, to: Int) -> Bool {
 // Returns none if the row is faulty.
 fn after_line(before: Book, so_far: Expected, row: Int, line: Line) -> Expected? {
   var next = copy so_far
-  from = try next.sense(before, line.from, "{row} from")
-  to = try next.sense(before, line.to, "{row} to")
+  from = try next.sense(before, so_far.book, line.from, "{row} from")
+  to = try next.sense(before, so_far.book, line.to, "{row} to")
   if from == to { return none }
   between =
     next.book.links.filter(tie => [tie.from, tie.to].has(from) and [tie.from, tie.to].has(to))
@@ -425,5 +433,41 @@ test "reviews among corrections agree with a plain model" {
     }
 
     check_counts(book)
+  })
+}
+
+// Sense 1 is named by its id, beside each definition. The other sense is stored, retired, or added
+// by an earlier row, the same row or a later one.
+test "a definition beside an id agrees with a plain model, wherever the other sense comes from" {
+  with_server(() => {
+    var book = Book {}
+    ann = add_person("ann", "contributor")
+    chill = Word { language: "en", term: "cold", definition: "Chill", register: "everyday" }
+    kalt = Word { ..copy chill, language: "de", term: "kalt" }
+    for word in [chill, kalt] { add_sense(edit book, ann, word) }
+
+    (language, term) = each(("en", "Cold"), ("en", "cols"), ("de", "cold"))
+    other = Word { language, term, definition: each("Chill", "Virus"), register: "clinical" }
+    adding = Line {
+      from: Half { id: 2, word: kalt },
+      relation: "equal",
+      to: Half { id: 0, word: other },
+    }
+
+    naming = ["Chill", "Virus", "virus"].map(definition => {
+      Line { ..copy adding, to: Half { id: 1, word: Word { ..copy chill, definition } } }
+    })
+
+    for line in naming {
+      same_row = Line { ..copy line, from: adding.to }
+      sheets: List<List<Line>> = [[adding, line], [same_row], [line, adding]]
+      for lines in sheets { check_upload(edit book, ann, lines, is_dry_run: true) }
+    }
+
+    add_sense(edit book, ann, other)
+    check_upload(edit book, ann, naming, is_dry_run: true)
+    expect ann.post("/senses/3/retire", "").status() == 200
+    book.senses[2].is_retired = true
+    check_upload(edit book, ann, naming, is_dry_run: true)
   })
 }
