@@ -174,7 +174,7 @@ test "neither end of an approved link is reworded, until that link is rejected" 
 // server's statements. The reply has to be the one from before it or the one from after.
 fn check_read_during(path: Str, change: sql.Statement) {
   before = admin().get(path).body
-  step = each(0..=20)
+  step = each(0..=24)
   with db.Pool = db.new_pool(), db.Db = test_db.of_scene() {
     _ = db.one<Int>("select 1")  // This opens the test's own connection.
     scenarios.set_peer("sql", :slow(5ms))
@@ -184,7 +184,7 @@ fn check_read_during(path: Str, change: sql.Statement) {
         db.execute(change)
       },
       () => {
-        _ = tasks.sleep(20ms)
+        _ = tasks.sleep(40ms)  // The change takes 35 ms.
         admin().get(path).body
       },
     )
@@ -194,7 +194,7 @@ fn check_read_during(path: Str, change: sql.Statement) {
 
     // The steps span the whole read.
     if step == 0 { expect during == after }
-    if step == 20 { expect during == before }
+    if step == 24 { expect during == before }
   }
 }
 
