@@ -53,6 +53,7 @@
 - An import's header is its very first line, so a blank first line or an empty upload is a 400. So is a column with no name, and a row of data with more or fewer cells than the header, unless all its cells are empty.
 - An import's cells are trimmed of any kind of space. Column names, relations and registers are in lower case. A term or a definition is "exactly" a sense's only if it has the same characters, in the same case.
 - An id in an import names a sense that was stored before it, and never one that an earlier row adds.
+- A definition beside an id isn't compared with a sense that its own row or a later one adds. Once that sense is stored, the same sheet is faulty.
 - A faulty row's `error` gives its first fault.
 - Who may approve or withdraw an import doesn't depend on whether any of its links are still pending.
 - A dry run, or an upload that's refused, doesn't use up its `idempotency-key`.

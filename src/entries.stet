@@ -11,8 +11,8 @@ pub Side is Json
 // How a side of a row names its sense.
 pub type Name = by_id(Reference) | by_wording(Wording)
 
-// The language and the key, if they're given, are only there to catch a wrong id.
-pub data Reference { id: Int, language: Text?, term_key: Text? }
+// The language, the key and the definition, if they're given, are only there to catch a wrong id.
+pub data Reference { id: Int, language: Text?, term_key: Text?, definition: Text? }
 
 pub data Entry { row: Int, from: Name, relation: Relation, to: Name }
 
@@ -74,6 +74,12 @@ fn reference_of(cells: Cells) -> Reference {
     id: cells.id.to_int() else fail BadCell.id,
     language: if cells.language.is_empty() { none } else { language_of(cells).lower_ascii() },
     term_key: if cells.term.is_empty() { none } else { text.lookup_key(term_of(cells)) },
+    // No sense has a NUL, and the database can't be asked for one.
+    definition: if cells.definition.is_empty() or cells.definition.has(0) {
+      none
+    } else {
+      cells.definition
+    },
   }
 }
 

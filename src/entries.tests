@@ -15,11 +15,11 @@ test "a side with no id is worded as a new sense would be" {
   expect with_side(",zh,{"痛".repeat(200)},{"痛".repeat(1000)},clinical").faults.is_empty()
 }
 
-test "beside an id, the language and the term are optional, and the other cells are ignored" {
+test "beside an id, the language, the term and the definition are optional, and the register is ignored" {
   expect with_side("7,,,\u{0},slang").valid[0].to
-    == :by_id(Reference { id: 7, language: none, term_key: none })
-  expect with_side("7,EN,Crohn’s,,").valid[0].to
-    == :by_id(Reference { id: 7, language: "en", term_key: "crohn's" })
+    == :by_id(Reference { id: 7, language: none, term_key: none, definition: none })
+  expect with_side("7,EN,Crohn’s, Sore gut ,").valid[0].to
+    == :by_id(Reference { id: 7, language: "en", term_key: "crohn's", definition: "Sore gut" })
 }
 
 test "a fault names the cell to correct" {

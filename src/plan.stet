@@ -25,8 +25,8 @@ pub data Plan {
   faults: List<Fault> = [],
 }
 
-// `stored` has each sense that the entries could name, once, and `existing` every link between
-// those.
+// `stored` has each sense that the entries could name or mean, once, and `existing` every link
+// between those.
 pub fn make(given: Entries, stored: [Stored], existing: [Link]) -> Plan {
   // Each link says what its row does, between the two different senses that the row names.
   claim every link in result.links {
@@ -37,9 +37,10 @@ pub fn make(given: Entries, stored: [Stored], existing: [Link]) -> Plan {
   claim result.links.size + result.skipped.size + result.faults.size
     == given.valid.size + given.faults.size
 
-  known = Known(stored)
-  var plan = Plan { faults: given.faults }, said = Said(existing)
+  var plan = Plan { faults: given.faults }, known = Known(stored), said = Said(existing)
   for entry in given.valid {
+    invariant known.is_index_of(stored)
+
     link = known.link_for(entry) catch fault {
       plan.faults.push(fault)
       continue
@@ -48,6 +49,8 @@ pub fn make(given: Entries, stored: [Stored], existing: [Link]) -> Plan {
     match said.judge(link) {
       :add => {
         said.add_live(link.from, link.relation, link.to)
+        if link.from is :new(wording) { _ = known.meanings.add(Meaning.of(wording)) }
+        if link.to is :new(wording) { _ = known.meanings.add(Meaning.of(wording)) }
         plan.add(link)
       }
       :skip(reason) => plan.skipped.push(Skip { row: link.row, reason })
@@ -70,11 +73,19 @@ spec fn NewLink.is_asked_by(self, entry: Entry, stored: [Stored]) -> Bool {
 }
 
 // Spelling is never enough. Without an id, all of the wording has to be the same, and no other
-// sense may have it.
+// sense may have it. With one, the definition isn't that of another meaning of the same word.
 spec fn End.is_named_by(self, name: Name, stored: [Stored]) -> Bool {
   match name {
-    :by_id(reference) => self == :stored(reference.id)
-      and any sense in stored { sense.id == reference.id and not sense.is_retired }
+    :by_id(reference) => self == :stored(reference.id) and any sense in stored {
+      sense.id == reference.id and not sense.is_retired and every other in stored {
+        if not other.is_retired
+            and other.wording.language == sense.wording.language
+            and other.wording.term_key == sense.wording.term_key
+            and other.wording.definition == reference.definition {
+          sense.wording.definition == reference.definition
+        }
+      }
+    }
     :by_wording(wording) => (self == :new(wording)
         or any sense in stored { sense.has(wording) and self == :stored(sense.id) })
       and every sense in stored {
@@ -102,12 +113,19 @@ fn Plan.add(edit self, take link: NewLink) {
 
 // ## Senses
 
-// It leaves out the retired senses.
-type Known { by_id: Map<Int, Wording>, by_wording: Map<Wording, List<Int>> }
+// A definition that a lookup of a term finds.
+data Meaning { language: Text, term_key: Text, definition: Text }
+
+fn Meaning.of(wording: Wording) -> Meaning {
+  Meaning { language: wording.language, term_key: wording.term_key, definition: wording.definition }
+}
+
+// It leaves out the retired senses. Only `meanings` has those that earlier rows added.
+type Known { by_id: Map<Int, Wording>, by_wording: Map<Wording, List<Int>>, meanings: Set<Meaning> }
 
 spec fn Known.is_index_of(self, stored: [Stored]) -> Bool {
-  (every id, _ in @by_id {
-    any sense in stored { sense.id == id and not sense.is_retired }
+  (every id, wording in @by_id {
+    any sense in stored { sense.id == id and sense.has(wording) }
   })
     and (every wording, ids in @by_wording {
       every id in ids {
@@ -115,20 +133,24 @@ spec fn Known.is_index_of(self, stored: [Stored]) -> Bool {
       }
     })
     and every sense in stored {
-      sense.is_retired or (@by_wording.get(sense.wording) is some(ids) and ids.has(sense.id))
+      sense.is_retired
+        or (@by_wording.get(sense.wording) is some(ids)
+          and ids.has(sense.id)
+          and @meanings.has(Meaning.of(sense.wording)))
     }
 }
 
 fn Known.new(stored: [Stored]) -> Known {
   claim result.is_index_of(stored)
 
-  var known = Known { by_id: Map(), by_wording: Map() }
+  var known = Known { by_id: Map(), by_wording: Map(), meanings: Set() }
   for at, sense in stored {
     invariant known.is_index_of(stored[..at])
 
     if sense.is_retired { continue }
     known.by_id[sense.id] = sense.wording
     known.by_wording.get_or_insert(sense.wording, []).push(sense.id)
+    _ = known.meanings.add(Meaning.of(sense.wording))
   }
 
   known
@@ -169,6 +191,15 @@ fn Known.find(self, name: Name, row: Int, side: Side) -> End {
 
       if reference.term_key is some(key) and key != wording.term_key {
         fail Fault { row, error: "{side.name}_term must be that of sense {id}, or empty" }
+      }
+
+      if reference.definition is some(definition)
+          and definition != wording.definition
+          and @meanings.has(Meaning { ..Meaning.of(wording), definition }) {
+        fail Fault {
+          row,
+          error: "{side.name}_definition is that of another meaning of sense {id}'s term, so correct it or {side.name}_id",
+        }
       }
 
       :stored(id)

@@ -122,13 +122,21 @@ fn prepare(edit tx: Tx, reader: Reader, given: Entries) -> Plan {
   plan.make(given, stored, existing)
 }
 
+// Finds the senses that the rows name, and those that a definition beside an id may mean instead.
 // It may also find others, such as one with one row's term and another's definition.
 fn senses_named(edit tx: Tx, reader: Reader, given: Entries) -> List<Stored> {
   var ids = List<Int>(), keys = List<Text>(), definitions = List<Text>()
+  var defined_ids = List<Int>()
   for entry in given.valid {
     for name in [entry.from, entry.to] {
       match name {
-        :by_id(reference) => ids.push(reference.id)
+        :by_id(reference) => {
+          ids.push(reference.id)
+          if reference.definition is some(definition) {
+            defined_ids.push(reference.id)
+            definitions.push(definition)
+          }
+        }
         :by_wording(wording) => {
           keys.push(wording.term_key)
           definitions.push(wording.definition)
@@ -137,6 +145,7 @@ fn senses_named(edit tx: Tx, reader: Reader, given: Entries) -> List<Stored> {
     }
   }
 
+  keys += tx.all<Text>("select term_key from {access.senses(reader)} where id = any({defined_ids})")
   tx.all<Stored>("""
     select * from {access.senses(reader)}
     where id = any({ids}) or (term_key = any({keys}) and definition = any({definitions}))
