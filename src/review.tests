@@ -266,3 +266,28 @@ test "approving an import leaves pending the links whose words the reviewer chan
     expect roy.post("/imports/1/approve?corrections=1", "").int_at("changed") == 2
   })
 }
+
+test "a mended sheet proposes a rejected link again, if its sense has changed since" {
+  with_server(() => {
+    (ann, rex) = (add_person("ann", "contributor"), add_person("rex", "reviewer"))
+    sheet = sheet_of([
+      "en,vomitting,Being sick,clinical,equal,fr,vomissement,Rejet,clinical",
+      "es,embarazada,Encinta,clinical,equal,en,embarrassed,Ashamed,clinical",
+    ])
+
+    _ = upload(ann, sheet)
+    expect rex.post("/imports/1/approve", "").int_at("changed") == 2
+    for id in [1, 2] { expect rex.post("/links/{id}/reject", "").status() == 200 }
+    expect correct_term(ann, 1, "vomiting").status() == 200
+
+    mended = sheet.replace("vomitting", "vomiting")
+    expect upload(ann, mended).body
+      == `{"id":2,"senses_added":0,"links_added":1,"skipped":[{"row":3,"reason":"rejected"}],"lookalikes":[]}`
+    added = ann.get("/links/3")
+    expect added.text_at("status") == "pending" and added.int_at("corrections") == 0
+
+    expect rex.post("/links/3/reject", "").status() == 200
+    expect upload(ann, mended).json_at("skipped")
+      == `[{"row":2,"reason":"rejected"},{"row":3,"reason":"rejected"}]`
+  })
+}
