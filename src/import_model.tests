@@ -22,7 +22,8 @@ data Tie {
   status: Text = "pending",
   author: Text = "ann",
   import_id: Int?,
-  correctors: List<Text> = [],  // Who made each change to its senses, since it was proposed.
+  correctors: List<Text> = [],   // Who made each change to its senses, since it was proposed.
+  is_as_rejected: Bool = false,  // It's rejected, and neither sense has changed since.
 }
 
 data Batch { corrections: Int = 0 }
@@ -95,7 +96,7 @@ fn after_line(before: Book, so_far: Expected, row: Int, line: Line) -> Expected?
   if between.first_where(tie => tie.status is "pending" | "approved") is some(live) {
     if not live.says(from, line.relation, to) { return none }
     next.skipped.push("{row} duplicate")
-  } else if between.any(tie => tie.status == "rejected" and tie.says(from, line.relation, to)) {
+  } else if between.any(tie => tie.is_as_rejected and tie.says(from, line.relation, to)) {
     next.skipped.push("{row} rejected")
   } else {
     next.book.links.push(Tie {
@@ -229,6 +230,7 @@ fn check_rejection(edit book: Book, at: Int) {
   if tie.status is "pending" | "approved" {
     expect reply.int_at("corrections") == tie.correctors.size
     tie.status = "rejected"
+    tie.is_as_rejected = true
   } else {
     expect reply.status() == 409
   }
@@ -239,7 +241,10 @@ fn Tie.touches(self, id: Int) -> Bool { @from == id or @to == id }
 fn Book.reword(edit self, id: Int, word: Word, by: Str) {
   @senses[id - 1].word = word
   for edit tie in @links {
-    if tie.touches(id) { tie.correctors.push(by) }
+    if tie.touches(id) {
+      tie.correctors.push(by)
+      tie.is_as_rejected = false
+    }
   }
 
   for at in 0..@imports.size {
