@@ -23,6 +23,7 @@
 15. A sense is found by the term that it shows.
 16. A link whose words changed after it was proposed is approved only by a call that gives the current count, even if a correction arrives simultaneously.
 17. Nobody approves a link whose words they changed after it was proposed.
+18. An import never proposes a rejected link again, unless one of its senses has changed since.
 
 ## Other rules
 
@@ -40,7 +41,7 @@
 - Senses and links are never deleted, and a link is never edited. A retired sense can still be read by its id, but isn't listed and can't be linked.
 - A link that was approved and then rejected doesn't stop a correction. A retired sense is a 409 even if it's sent the wording that it has.
 - A `null` term or definition in a correction is a 400. A 403 or a 404 comes before a 400, and a 400 before a 409.
-- A correction that puts the old words back counts as another change. One that changes nothing doesn't count.
+- A correction that puts the old words back counts as another change, so an import may then propose a rejected link again as it was. One that changes nothing doesn't count.
 - In an approval, a bad `corrections` is a 400 before a reviewer's 403 or 404, and an empty one is bad. A 403 comes before any 409, and a link that has been decided says so, whatever the count. An import's count is checked even if it has no pending link.
 - Someone who changed a link's words can still reject it, and can approve a new link between the same senses.
 - A translation shows each sense as it was worded when the links were read. An upload that's repeated under its `idempotency-key` shows its lookalikes as they were worded the first time.

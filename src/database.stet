@@ -316,5 +316,24 @@ pub Migrations is db.Schema {
               and (author_id is null or author_id = new.approved_by)))
         """,
     ),
+    // The number of the latest correction when the link was rejected. For one that was rejected
+    // already, every correction counts as earlier. If plain SQL leaves it out, every one always
+    // will.
+    db.step(
+      "add_rejected_after",
+      """
+        alter table link add rejected_after bigint;
+        update link set rejected_after = (select coalesce(max(number), 0) from correction)
+        where status = 'rejected'
+        """,
+    ),
+    db_rules.on_update(
+      "link_keeps_when_it_was_rejected",
+      "link",
+      """
+        new.rejected_after is not distinct from old.rejected_after
+          or (old.status <> 'rejected' and new.status = 'rejected')
+        """,
+    ),
   ]
 }

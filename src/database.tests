@@ -148,9 +148,14 @@ test "a link isn't approved in the name of someone who changed either of its sen
   })
 }
 
-test "a link can't be made to look newer than a correction" {
+test "a link keeps its places among the corrections" {
   with_glossary(() => {
     expect outcome("update link set proposed_after = 9") == "link_keeps_when_it_was_proposed"
+    expect admin().post("/links/1/reject", "").status() == 200
+    for id in [1, 2] {
+      expect outcome("update link set rejected_after = 9 where id = {id}")
+        == "link_keeps_when_it_was_rejected"
+    }
   })
 }
 
@@ -180,7 +185,7 @@ test "every column of a sense and a link has been given a rule" {
       where table_name in ('link', 'sense') group by table_name order by table_name
       """)
     expect columns.map(row => row[0] else "") == [
-      "id from_id to_id relation status author_id approved_by rejected_by import_id import_row proposed_after",
+      "id from_id to_id relation status author_id approved_by rejected_by import_id import_row proposed_after rejected_after",
       "id language term term_key definition register author_id is_retired",
     ]
   })
@@ -321,5 +326,14 @@ test "after an upgrade, a link with an old correction has to be proposed again" 
     expect admin().post("/imports/1/withdraw", "").int_at("changed") == 1
     expect scene.upload(admin(), "from_id,relation,to_id\n1,equal,2").int_at("links_added") == 1
     expect rex.post("/imports/2/approve", "").int_at("changed") == 1
+  })
+}
+
+test "after an upgrade, an old rejection stands until a new correction" {
+  with_old_correction(() => {
+    sheet = "from_id,relation,to_id\n2,equal,3"
+    expect scene.upload(admin(), sheet).text_at("skipped.0.reason") == "rejected"
+    expect scene.correct_term(admin(), each(2, 3), "z").status() == 200
+    expect scene.upload(admin(), sheet).int_at("links_added") == 1
   })
 }

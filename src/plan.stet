@@ -26,7 +26,7 @@ pub data Plan {
 }
 
 // `stored` has each sense that the entries could name or mean, once, and `existing` every link
-// between those.
+// between those, apart from a rejected one whose words have changed since.
 pub fn make(given: Entries, stored: [Stored], existing: [Link]) -> Plan {
   // Each link says what its row does, between the two different senses that the row names.
   claim every link in result.links {

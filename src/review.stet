@@ -3,6 +3,7 @@
 import error
 import format { Flat }
 import json { Json }
+import sql { Row }
 import server/db { Tx }
 import server/http
 import server/verbs { Verbs }
@@ -50,6 +51,9 @@ fn Actor.of(caller: Contributor) -> Actor {
   Actor { id: access.account_id(caller.caller), is_reviewer: access.is_reviewer(caller) }
 }
 
+// What a decision can write.
+data Saved is Row { link: Link, rejected_after: Int? = none }
+
 fn act(caller: Contributor, edit tx: Tx, id: Int, action: Action) -> Shown {
   // An approval is signed by the caller, who is a reviewer and not the link's author.
   claim if succeeds and result.link.value.status == :approved {
@@ -75,7 +79,12 @@ fn act(caller: Contributor, edit tx: Tx, id: Int, action: Action) -> Shown {
   link = error.found(tx.find<Link>(rows, id))
   rewordings = corrections.since_proposal(edit tx, caller.caller, id)
   decided = decide(link, rewordings, action, actor) catch refusal { fail refusal.to_error() }
-  tx.save(rows, link, decided)
+  var saved = Saved { link: decided }
+  if action is :reject {
+    saved.rejected_after = corrections.latest(edit tx, caller.caller)
+  }
+
+  tx.save(rows, Saved { link }, saved)
   Shown { link: Flat(decided), corrections: rewordings.size }
 }
 
