@@ -44,3 +44,25 @@ test "lookalikes are the oldest five that a lookup finds, once for each added se
       == [[2, 4, 5, 6, 7], [2, 4, 5, 6, 7], [1]]
   })
 }
+
+test "a sheet that spells one sense in two ways is warned" {
+  with_server(() => {
+    ann = add_person("ann", "contributor")
+    sheet = sheet_of([
+      "uk,біль,Страждання,clinical,equal,en,pain,Hurt,clinical",
+      "en,Pain,Hurt,clinical,equal,so,xanuun,Dhib,clinical",
+      "en,pain,Hurt,clinical,equal,fr,douleur,Mal,clinical",
+    ])
+
+    for is_dry_run in [true, false] {
+      reply = upload(ann, sheet, is_dry_run)
+      expect reply.int_at("senses_added") == 5 and reply.int_at("links_added") == 3
+      expect reply.json_at("lookalikes") == `[{"row":3,"side":"from","senses":[],"rows":[2]}]`
+    }
+
+    later = upload(ann, sheet_of(["en,PAIN,Hurt,clinical,equal,de,Schmerz,Weh,clinical"]))
+    both = "{ann.get("/senses/2").body},{ann.get("/senses/3").body}"
+    expect later.json_at("lookalikes")
+      == "[\{\"row\":2,\"side\":\"from\",\"senses\":[{both}],\"rows\":[]}]"
+  })
+}
