@@ -41,6 +41,7 @@ data Expected {
   faulty: List<Int> = [],
   skipped: List<Text> = [],
   lookalikes: List<Text> = [],
+  added: List<(Int, Word)> = [],  // Each new sense, with its row.
 }
 
 fn Word.is_spelled_like(self, other: Word) -> Bool {
@@ -55,7 +56,7 @@ fn Book.ids_where(self, fits: fn(Word) -> Bool) -> List<Int> {
 
 // Returns none if the side is faulty. `before` is the book before the import, and `above` the book
 // before this row.
-fn Expected.sense(edit self, before: Book, above: Book, half: Half, place: Str) -> Int? {
+fn Expected.sense(edit self, before: Book, above: Book, half: Half, row: Int, side: Str) -> Int? {
   alike = before.ids_where(word => word.is_spelled_like(half.word))
   if half.id != 0 {
     meant = above.ids_where(
@@ -74,7 +75,15 @@ fn Expected.sense(edit self, before: Book, above: Book, half: Half, place: Str) 
   }
 
   @book.senses.push(Meaning { word: half.word })
-  if not alike.is_empty() { @lookalikes.push("{place} {alike.first_items(5)}") }
+  rows = List.filled_by(row, i => i).filter(earlier => {
+    @added.any(one => one.0 == earlier and one.1.is_spelled_like(half.word))
+  })
+
+  if not alike.is_empty() or not rows.is_empty() {
+    @lookalikes.push("{row} {side} {alike.first_items(5)} {rows.first_items(5)}")
+  }
+
+  @added.push((row, copy half.word))
   @book.senses.size
 }
 
@@ -88,8 +97,8 @@ fn Tie.says(self, from: Int, relation: Str, to: Int) -> Bool {
 // Returns none if the row is faulty.
 fn after_line(before: Book, so_far: Expected, row: Int, line: Line) -> Expected? {
   var next = copy so_far
-  from = try next.sense(before, so_far.book, line.from, "{row} from")
-  to = try next.sense(before, so_far.book, line.to, "{row} to")
+  from = try next.sense(before, so_far.book, line.from, row, "from")
+  to = try next.sense(before, so_far.book, line.to, row, "to")
   if from == to { return none }
   between =
     next.book.links.filter(tie => [tie.from, tie.to].has(from) and [tie.from, tie.to].has(to))
@@ -163,7 +172,8 @@ fn check_upload(edit book: Book, ann: TestClient, lines: [Line], is_dry_run: Boo
     == expected.skipped
   expect expected.lookalikes == body.at("lookalikes").items().map(one => {
     ids = one.at("senses").items().map(sense => sense.at("id").int())
-    "{one.at("row").int()} {one.at("side").text()} {ids}"
+    earlier = one.at("rows").items().map(row => row.int())
+    "{one.at("row").int()} {one.at("side").text()} {ids} {earlier}"
   })
 
   if not is_dry_run { book = expected.book }
@@ -474,5 +484,28 @@ test "a definition beside an id agrees with a plain model, wherever the other se
     expect ann.post("/senses/3/retire", "").status() == 200
     book.senses[2].is_retired = true
     check_upload(edit book, ann, naming, is_dry_run: true)
+  })
+}
+
+// These sheets are long enough for more than five rows to add one spelling, often twice in a row.
+test "the lookalikes of long sheets agree with a plain model" {
+  var rng = random.new(each(0..4))
+  with_server(() => {
+    var book = Book {}
+    ann = add_person("ann", "contributor")
+    for sheet in 0..3 {
+      var lines = List<Line>()
+      for row in 0..15 {
+        from = Word { ..any_word(edit rng), definition: "From {sheet} {row}" }
+        to = Word { ..any_word(edit rng), definition: "To {rng.below(9)}" }
+        lines.push(Line {
+          from: Half { id: 0, word: from },
+          relation: "equal",
+          to: Half { id: 0, word: to },
+        })
+      }
+
+      check_upload(edit book, ann, lines, is_dry_run: false)
+    }
   })
 }
