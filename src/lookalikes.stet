@@ -1,16 +1,18 @@
-// Finds the stored senses that are spelled like those that an import adds. They're only shown to
-// the contributor, who knows whether they mean the same.
+// Finds the senses that are spelled like those that an import adds, whether they're stored or added
+// by an earlier row. They're only shown to the contributor, who knows whether they mean the same.
 import json { Json }
 import sql { Row }
 import server/db { Tx }
 import ./access { Reader }
 import ./corrections
 import ./entries { Side }
-import ./plan { Plan }
+import ./plan { Origin, Plan }
 import ./senses { Sense }
 
-// `ids` are those of the oldest stored senses that a lookup of the added one's term finds.
-pub data Found is Json { row: Int, side: Side, ids: List<Int> }
+// One spelling that an import adds, first at `row` and `side`, and then at each of `later`. `ids`
+// are those of the oldest stored senses that a lookup of it finds. These are kept for a repeat, and
+// wouldn't fit if each added sense had its own lists.
+pub data Found is Json { row: Int, side: Side, ids: List<Int>, later: List<Origin> = [] }
 
 const max_shown = 5
 
@@ -32,16 +34,20 @@ pub fn find(edit tx: Tx, reader: Reader, planned: Plan) -> List<Found> {
     ids.get_or_insert((sense.language, sense.term_key), []).push(sense.id)
   }
 
-  planned.senses.filter_map((wording, origin) => {
-    Found {
-      row: origin.row,
-      side: origin.side,
-      ids: try ids.get((wording.language, wording.term_key)),
+  var found = Map<(Text, Text), Found>()
+  for wording, origin in planned.senses {
+    spelling = (wording.language, wording.term_key)
+    if edit found.get(spelling) is some(first) {
+      first.later.push(origin)
+    } else {
+      found[spelling] = Found { row: origin.row, side: origin.side, ids: ids.get(spelling) else [] }
     }
-  })
+  }
+
+  found.values().filter(one => not one.ids.is_empty() or not one.later.is_empty())
 }
 
-pub data Lookalike is Json { row: Int, side: Side, senses: List<Sense> }
+pub data Lookalike is Json { row: Int, side: Side, senses: List<Sense>, rows: List<Int> }
 
 // The senses are read after the import's transaction. They're shown as they were in it, before any
 // later correction and before any was retired, so that a repeat gets the same reply.
@@ -54,9 +60,21 @@ pub fn in_full(
   rows = corrections.senses_as_of(reader, last_correction)
   ids = found.flat_map(one => copy one.ids)
   loaded = senses.Loaded(tx.all<Sense>("select * from {rows} where id = any({ids})"))
-  found.map(one => Lookalike {
-    row: one.row,
-    side: one.side,
-    senses: one.ids.map(id => Sense { ..loaded.get(id), is_retired: false }),
+  var shown = found.flat_map(one => {
+    one.lookalikes(one.ids.map(id => Sense { ..loaded.get(id), is_retired: false }))
+  })
+
+  shown.sort_by(one => (one.row, Int(one.side)))
+  shown
+}
+
+fn Found.lookalikes(self, stored: List<Sense>) -> List<Lookalike> {
+  added = [Origin { row: @row, side: @side }] + @later
+  var all_rows = added.map(origin => origin.row)
+  all_rows.dedup()
+  added.filter_map(origin => {
+    rows = all_rows.first_items(max_shown).filter(row => row < origin.row)
+    if stored.is_empty() and rows.is_empty() { return none }
+    Lookalike { row: origin.row, side: origin.side, senses: stored, rows }
   })
 }

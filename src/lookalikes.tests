@@ -13,7 +13,7 @@ test "a sense that's only spelled like a stored one is added, until its id is fi
     tried = upload(ann, sheet_of([row]), is_dry_run: true)
     expect tried.int_at("senses_added") == 2
     expect tried.json_at("lookalikes")
-      == "[\{\"row\":2,\"side\":\"to\",\"senses\":[{ann.get("/senses/2").body}]}]"
+      == "[\{\"row\":2,\"side\":\"to\",\"senses\":[{ann.get("/senses/2").body}],\"rows\":[]}]"
 
     [with_migraine, with_another] = [2, 1].map(id => {
       upload(ann, "to_id,{sheet_of(["{id},{row}"])}", is_dry_run: true)
@@ -39,9 +39,10 @@ test "lookalikes are the oldest five that a lookup finds, once for each added se
     ]))
 
     shown = json.decode<List<Lookalike>>(reply.json_at("lookalikes"))
-    expect shown.map(one => (one.row, one.side)) == [(2, :from), (2, :to), (4, :to)]
+    expect shown.map(one => (one.row, one.side)) == [(2, :from), (2, :to), (4, :from), (4, :to)]
     expect shown.map(one => one.senses.map(sense => sense.id.value))
-      == [[2, 4, 5, 6, 7], [2, 4, 5, 6, 7], [1]]
+      == [[2, 4, 5, 6, 7], [2, 4, 5, 6, 7], [], [1]]
+    expect shown.map(one => copy one.rows) == [[], [], [3], []]
   })
 }
 
@@ -66,3 +67,6 @@ test "a sheet that spells one sense in two ways is warned" {
       == "[\{\"row\":2,\"side\":\"from\",\"senses\":[{both}],\"rows\":[]}]"
   })
 }
+
+// as an older version kept it
+expect json.decode<Found>(`{"row":2,"side":"to","ids":[1]}`).later == []

@@ -11,7 +11,7 @@ pub data Stored is Row { id: Int, wording: Wording, is_retired: Bool }
 // sense by.
 pub type End = stored(Int) | new(Wording)
 
-pub data Origin { row: Int, side: Side }
+pub data Origin is Json { row: Int, side: Side }
 pub data NewLink { row: Int, from: End, relation: Relation, to: End }
 
 pub type Reason = duplicate | rejected

@@ -133,7 +133,8 @@ test "a reviewer's import waits for another, and its spellings join nothing" {
       "en,discharge,Fluid from a wound,clinical,equal,fr,écoulement,Liquide d'une plaie,clinical",
     ]))
 
-    expect sent.body == `{"id":1,"senses_added":4,"links_added":2,"skipped":[],"lookalikes":[]}`
+    expect sent.body
+      == `{"id":1,"senses_added":4,"links_added":2,"skipped":[],"lookalikes":[{"row":3,"side":"from","senses":[],"rows":[2]}]}`
     expect rex.post("/imports/1/approve", "").text_at("code") == "own_link"
     expect link_statuses() == ["pending", "pending"]
     expect admin().post("/imports/1/approve", "").int_at("changed") == 2

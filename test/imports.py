@@ -75,6 +75,20 @@ def lookalikes():
     assert timed("withdrawal", f"/imports/{first['id']}/withdraw") == {"changed": 5000}
 
 
+def farthest_lookalikes():
+    """A repeat gets the same reply, though each lookalike has five of the longest row numbers."""
+    rows = "".join(f"en,far,{n},clinical,equal,de,far,{n},clinical\n" for n in range(MOST_ROWS))
+    upload = HEADER.encode() + rows.encode().rjust(MOST_BYTES - len(HEADER), b"\n")
+    for language in ["en", "de"] * 5:
+        add_sense(language, "far")
+
+    key = {"idempotency-key": "far"}
+    first = timed("farthest rows", "/imports", upload, headers=key)
+    top, last = first["lookalikes"][0]["row"], first["lookalikes"][-1]
+    assert (len(last["senses"]), last["rows"]) == (5, list(range(top, top + 5)))
+    assert timed("its repeat", "/imports", upload, headers=key) == first
+
+
 def together():
     upload = sheet("c")
     with ThreadPoolExecutor(2) as pool:
@@ -106,6 +120,7 @@ def check():
     limits()
     largest(json.loads(call("/accounts/2/token", {})[1])["token"])
     lookalikes()
+    farthest_lookalikes()
     together()
     among_other_writes()
 
