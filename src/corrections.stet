@@ -101,11 +101,16 @@ pub fn latest(edit tx: Tx, reader: Reader) -> Int {
 pub data Rewording is sql.Row { link_id: Int, import_id: Int?, number: Int, author_id: Int? }
 
 // Pairs each link with each correction that has changed one of its senses since it was proposed.
+// Each end has its own join, since Postgres can't hash one whose condition has an `or`.
 pub fn rewordings(reader: Reader) -> sql.Rows<Rewording> {
   """
     select link.id as link_id, link.import_id, correction.number, correction.author_id
     from {access.links(reader)} join {access.corrections(reader)}
-      on correction.sense_id in (link.from_id, link.to_id) and correction.number > link.proposed_after
+      on correction.sense_id = link.from_id and correction.number > link.proposed_after
+    union all
+    select link.id, link.import_id, correction.number, correction.author_id
+    from {access.links(reader)} join {access.corrections(reader)}
+      on correction.sense_id = link.to_id and correction.number > link.proposed_after
     """
 }
 

@@ -89,6 +89,22 @@ def farthest_lookalikes():
     assert timed("its repeat", "/imports", upload, headers=key) == first
 
 
+def corrected(reviewer):
+    """Every link of an import has a sense that's often corrected, and one has the reviewer's words."""
+    hub = add_sense("fr", "hub")
+    rows = "".join(f"{hub},equal,es,spoke {n},definition,clinical\n" for n in range(MOST_ROWS))
+    header = "from_id,relation,to_language,to_term,to_definition,to_register\n"
+    id = timed("one hub", "/imports", (header + rows).encode())["id"]
+    for n in range(100):
+        assert call(f"/senses/{hub}/correct", {"term": f"hub {n}"})[0] == 200
+    assert call(f"/senses/{hub + 1}/correct", {"term": "spoke"}, reviewer)[0] == 200
+
+    assert timed("the imports", "/imports", None)["items"][-1]["corrections"] == 101
+    links = timed("its links", f"/imports/{id}/links", None)["items"]
+    assert [link["corrections"] for link in links[:2]] == [101, 100]
+    assert timed("approval", f"/imports/{id}/approve?corrections=101", token=reviewer) == {"changed": 4999}
+
+
 def together():
     upload = sheet("c")
     with ThreadPoolExecutor(2) as pool:
@@ -118,7 +134,9 @@ def among_other_writes():
 def check():
     call("/accounts", {"name": "Rex", "role": "reviewer"})
     limits()
-    largest(json.loads(call("/accounts/2/token", {})[1])["token"])
+    reviewer = json.loads(call("/accounts/2/token", {})[1])["token"]
+    largest(reviewer)
+    corrected(reviewer)
     lookalikes()
     farthest_lookalikes()
     together()
