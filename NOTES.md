@@ -42,7 +42,7 @@
 - A link that was approved and then rejected doesn't stop a correction. A retired sense is a 409 even if it's sent the wording that it has.
 - A `null` term or definition in a correction is a 400. A 403 or a 404 comes before a 400, and a 400 before a 409.
 - A correction that puts the old words back counts as another change, so an import may then propose a rejected link again as it was. One that changes nothing doesn't count.
-- In an approval, a bad `corrections` is a 400 before a reviewer's 403 or 404, and an empty one is bad. A 403 comes before any 409, and a link that has been decided says so, whatever the count. An import's count is checked even if it has no pending link.
+- In an approval, a bad `corrections` is a 400 before a reviewer's 403 or 404, and an empty one is bad. A link that has been decided is still a 403 for whoever changed its words, and otherwise says that it's decided, whatever the count. An import's count is checked even if it has no pending link.
 - Someone who changed a link's words can still reject it, and can approve a new link between the same senses.
 - A translation shows each sense as it was worded when the links were read. An upload that's repeated under its `idempotency-key` shows its lookalikes as they were worded the first time.
 - After a correction, a sheet that still has the typo adds a new sense.

@@ -317,6 +317,7 @@ test "after an upgrade, a link with an old correction has to be proposed again" 
     rex = add_person("rex", "reviewer")
     expect [1, 2, 3].map(id => rex.get("/links/{id}").int_at("corrections")) == [1, 0, 1]
     expect rex.post("/links/1/approve?corrections=1", "").text_at("code") == "unknown_corrector"
+    expect rex.post("/links/3/approve", "").text_at("code") == "already_decided"
     expect outcome("update link set status = 'approved', approved_by = 2 where id = 1")
       == "no_approval_of_own_words"
     expect rex.post("/imports/1/approve", "").text_at("code") == "read_again"

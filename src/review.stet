@@ -118,8 +118,8 @@ fn decide(link: Link, rewordings: [Rewording], action: Action, actor: Actor) -> 
   match action {
     :approve(as_read) => {
       if rewordings.any(one => one.author_id == actor.id) { fail Refusal.own_words }
-      if rewordings.any(one => one.author_id is none) { fail Refusal.unknown_corrector }
       if link.status != :pending { fail Refusal.already_decided }
+      if rewordings.any(one => one.author_id is none) { fail Refusal.unknown_corrector }
       if as_read.corrections != rewordings.size { fail Refusal.read_again }
       Link { ..link, status: :approved, approved_by: actor.id }
     }
