@@ -78,6 +78,19 @@ test "a corrected sense keeps its author and its links, and the mended sheet add
   })
 }
 
+test "a sheet that still has a corrected typo adds it again, with no warning" {
+  with_server(() => {
+    ann = add_person("ann", "contributor")
+    sheet = sheet_of(["en,nausia,Feeling sick,clinical,equal,fr,nausée,Mal au cœur,clinical"])
+    _ = upload(ann, sheet)
+    expect correct_term(ann, 1, "nausea").status() == 200
+    expect upload(ann, sheet).body
+      == `{"id":2,"senses_added":1,"links_added":1,"skipped":[],"lookalikes":[]}`
+    expect upload(ann, sheet.replace("nausia", "nausea")).body
+      == `{"id":3,"senses_added":0,"links_added":0,"skipped":[{"row":2,"reason":"duplicate"}],"lookalikes":[]}`
+  })
+}
+
 test "a correction that's refused says why, and changes nothing" {
   with_typos(ann => {
     (bob, ida, before) = (add_person("bob", "contributor"), add_person("ida", "reader"), stored())

@@ -292,3 +292,46 @@ test "a mended sheet proposes a rejected link again, if its sense has changed si
       == `[{"row":2,"reason":"rejected"},{"row":3,"reason":"rejected"}]`
   })
 }
+
+test "whoever changed a link's words can reject it, and approve a new link of the same pair" {
+  with_server(() => {
+    (ann, rex) = (add_person("ann", "contributor"), add_person("rex", "reviewer"))
+    (cough, toux) = (enter_sense(ann, "en", "coff"), enter_sense(ann, "fr", "toux"))
+    _ = propose(ann, cough, "equal", toux)
+    expect correct_term(rex, cough, "cough").status() == 200
+    rejected = rex.post("/links/1/reject", "")
+    expect rejected.status() == 200 and rejected.int_at("corrections") == 1
+
+    own = rex.post("/links/1/approve?corrections=1", "")
+    expect own.status() == 403 and own.text_at("code") == "own_words"
+    late = add_person("roy", "reviewer").post("/links/1/approve?corrections=7", "")
+    expect late.status() == 409 and late.text_at("code") == "already_decided"
+
+    expect propose(ann, cough, "equal", toux).int_at("corrections") == 0
+    expect rex.post("/links/2/approve", "").status() == 200
+  })
+}
+
+test "words that are changed and put back end a rejection, and count for its import" {
+  with_server(() => {
+    (ann, rex) = (add_person("ann", "contributor"), add_person("rex", "reviewer"))
+    sheet = sheet_of(["es,embarazada,Encinta,clinical,equal,en,embarrassed,Ashamed,clinical"])
+    _ = upload(ann, sheet)
+    expect rex.post("/links/1/reject", "").status() == 200
+    expect correct_term(ann, 2, "embarrassed").status() == 200
+    expect upload(ann, sheet).json_at("skipped") == `[{"row":2,"reason":"rejected"}]`
+
+    for term in ["pregnant", "embarrassed"] { expect correct_term(ann, 2, term).status() == 200 }
+    again = upload(ann, sheet)
+    expect again.int_at("senses_added") == 0 and again.int_at("links_added") == 1
+
+    expect rex.get("/imports").json_at("items.0")
+      == `{"id":1,"author_id":2,"pending":0,"corrections":2}`
+    unread = rex.post("/imports/1/approve", "")
+    expect unread.status() == 409 and unread.text_at("code") == "read_again"
+    approved = rex.post("/imports/1/approve?corrections=2", "")
+    expect approved.status() == 200 and approved.body == `{"changed":0}`
+    expect rex.post("/imports/999/approve?corrections=x", "").status() == 400
+    expect rex.post("/imports/999/approve", "").status() == 404
+  })
+}

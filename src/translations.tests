@@ -175,6 +175,32 @@ test "a search never joins links that weren't approved at the same moment" {
   })
 }
 
+test "a language's tag may be in any case, and doesn't take in its regions" {
+  with_server(() => {
+    flu = sense("en", "flu")
+    _ = approved(flu, "equal", sense("pt-BR", "gripe"))
+    expect ask(flu, "to=pt").int_at("total") == 0
+    expect answers(flu, "to=PT-br") == ["gripe exact"]
+  })
+}
+
+test "twenty nearer words leave an exact one to the call by sense" {
+  with_server(() => {
+    (source, pain, douleur) = (sense("uk", "біль"), sense("en", "pain"), sense("fr", "douleur"))
+    _ = (approved(source, "equal", pain), approved(pain, "equal", douleur))
+    _ = approved(douleur, "equal", sense("so", "xanuun"))
+    for i in 0..20 { _ = approved(pain, "narrower", sense("so", "kind {i}")) }
+
+    reply = admin().get("/translations?from=uk&to=so&term={"біль".percent_encode()}")
+    expect reply.int_at("items.0.total") == 21 and reply.int_at("items.0.candidates.size") == 20
+    for i in 0..20 {
+      expect reply.text_at("items.0.candidates.{i}.verdict") == "narrower"
+    }
+
+    expect answers(source, "to=so&offset=20") == ["xanuun exact"]
+  })
+}
+
 test "a malformed question is refused" {
   with_server(() => {
     fever = sense("en", "fever")
@@ -259,6 +285,15 @@ test "a word isn't called exact while a longer route says that it's broader" {
     for calm in [near, entered.ask()] {
       expect verdict(calm) == "exact" and conflict(calm) == "none"
     }
+  })
+}
+
+test "a word is exact if the route that disputes it is longer than the search" {
+  is_reversed = each(false, true)
+  with_server(() => {
+    entered = enter("s=t s=a a=b b=c c=d d<t", is_reversed)
+    expect verdict(entered.ask()) == "exact"
+    expect verdict(entered.ask("max_links=5")) == "disputed"
   })
 }
 
