@@ -1,5 +1,6 @@
-// Corrects a typo in a sense's term or definition. The old words are kept, so that a reply can show
-// senses as they were when the rest of it was read.
+// Corrects a typo in a sense's term or definition. Each correction is stored with the words that it
+// replaced, so this module can also say what has changed since a link was proposed or rejected, and
+// how a sense was worded earlier.
 import error
 import json { Json }
 import sql
@@ -16,10 +17,12 @@ pub fn add_routes(edit router: http.Router<Text>) {
   router.change("POST /senses/:id/correct", correct_sense)
 }
 
-data Correction { term: Term? = none, definition: Definition? = none }
-Correction is Json { null_is_none = false }
+// ## Correcting a sense
 
-fn correct_sense(caller: Contributor, edit tx: Tx, id: Int, body: http.Later<Correction>) -> Sense {
+data NewWords { term: Term? = none, definition: Definition? = none }
+NewWords is Json { null_is_none = false }
+
+fn correct_sense(caller: Contributor, edit tx: Tx, id: Int, body: http.Later<NewWords>) -> Sense {
   // Only the sense that's named is corrected, by its author or a reviewer, and not once it's
   // retired.
   claim before save(_, _, saved, _) {
@@ -47,8 +50,8 @@ fn correct_sense(caller: Contributor, edit tx: Tx, id: Int, body: http.Later<Cor
     fail error.forbidden("only its author or a reviewer may correct a sense", code: "not_author")
   }
 
-  correction = body.read()
-  if correction.term is none and correction.definition is none {
+  words = body.read()
+  if words.term is none and words.definition is none {
     fail error.bad_request("send a term, a definition or both", code: "no_correction")
   }
 
@@ -56,12 +59,12 @@ fn correct_sense(caller: Contributor, edit tx: Tx, id: Int, body: http.Later<Cor
     fail error.conflict("a retired sense can't be corrected", code: "retired")
   }
 
-  corrected = correction.applied_to(sense)
+  corrected = words.applied_to(sense)
   if corrected != sense { save(edit tx, caller, sense, corrected) }
   corrected
 }
 
-fn Correction.applied_to(self, sense: Sense) -> Sense {
+fn NewWords.applied_to(self, sense: Sense) -> Sense {
   claim if @term is none { result.term == sense.term }
   claim if @definition is none { result.definition == sense.definition }
   claim result == Sense { ..sense, term: result.term, definition: result.definition }
@@ -92,17 +95,22 @@ fn save(edit tx: Tx, caller: Contributor, sense: Sense, corrected: Sense) {
   tx.must_change("update {access.senses_to_write(caller)} set {changes} where id = {sense.id}")
 }
 
+// ## What has changed since
+// A correction's number is its place in time. A link stores the `latest` number in `proposed_after`
+// when it's proposed, and in `rejected_after` when it's rejected.
+
 // The number of the last correction that this transaction sees, or 0 if there's none.
 pub fn latest(edit tx: Tx, reader: Reader) -> Int {
   row.required(tx.one<Int>("select coalesce(max(number), 0) from {access.corrections(reader)}"))
 }
 
-// The author is the correction's. An old one has none, and may have been anyone's.
-pub data Rewording is sql.Row { link_id: Int, import_id: Int?, number: Int, author_id: Int? }
+// A stored correction, and a link whose words it changed. An old correction has no author, and may
+// have been anyone's.
+pub data Correction is sql.Row { number: Int, author_id: Int?, link_id: Int, import_id: Int? }
 
 // Pairs each link with each correction that has changed one of its senses since it was proposed.
 // Each end has its own join, since Postgres can't hash one whose condition has an `or`.
-pub fn rewordings(reader: Reader) -> sql.Rows<Rewording> {
+pub fn since_proposals(reader: Reader) -> sql.Rows<Correction> {
   """
     select link.id as link_id, link.import_id, correction.number, correction.author_id
     from {access.links(reader)} join {access.corrections(reader)}
@@ -114,8 +122,19 @@ pub fn rewordings(reader: Reader) -> sql.Rows<Rewording> {
     """
 }
 
-pub fn since_proposal(edit tx: Tx, reader: Reader, link_id: Int) -> List<Rewording> {
-  tx.all<Rewording>("select * from {rewordings(reader)} where link_id = {link_id}")
+pub fn since_proposal(edit tx: Tx, reader: Reader, link_id: Int) -> List<Correction> {
+  tx.all<Correction>("select * from {since_proposals(reader)} where link_id = {link_id}")
+}
+
+// Leaves out each rejected link with a sense that has been corrected since, because the rejection
+// says nothing about the new words.
+pub fn without_lapsed_rejections(reader: Reader) -> sql.Rows<access.Links> {
+  access.links(reader).where("""
+    status <> 'rejected' or not exists (
+      select 1 from {access.corrections(reader)}
+      where correction.sense_id in (link.from_id, link.to_id)
+        and correction.number > link.rejected_after)
+    """)
 }
 
 // The senses, worded as they were while `number` was the latest correction.

@@ -9,7 +9,7 @@ import server/owned
 import server/verbs { Verbs }
 import ./access { Reader }
 import ./corrections
-import ./links { Link, Status }
+import ./links { Counted, Status }
 import ./senses { Sense }
 
 pub fn add_routes(edit router: http.Router<Text>) {
@@ -20,17 +20,17 @@ pub fn add_routes(edit router: http.Router<Text>) {
 // `corrections` counts those made to the senses of its links since it was uploaded.
 pub data Import is Row { id: Int, author_id: Int, corrections: Int }
 
-fn with_corrections(reader: Reader) -> sql.Rows<Import> {
+fn all_imports(reader: Reader) -> sql.Rows<Import> {
   """
     select id, author_id, (
-      select count(distinct number) from {corrections.rewordings(reader)}
+      select count(distinct number) from {corrections.since_proposals(reader)}
       where import_id = import.id) as corrections
     from {access.imports(reader)}
     """
 }
 
 pub fn find(edit tx: Tx, reader: Reader, id: Int) -> Import {
-  error.found(tx.find<Import>(with_corrections(reader), id))
+  error.found(tx.find<Import>(all_imports(reader), id))
 }
 
 data Listed is Json, Row { id: Int, author_id: Int, pending: Int, corrections: Int }
@@ -40,15 +40,17 @@ fn list_imports(reader: Reader, paging: owned.Wanted<100>) -> Page<Listed> {
     select id, author_id, corrections, (
       select count(*) from {access.links(reader)}
       where link.import_id = import.id and link.status = 'pending') as pending
-    from {with_corrections(reader)}
+    from {all_imports(reader)}
     """
 
   db.page<Listed>(rows, "id", paging.page())
 }
 
 data Filter is http.Query { status: Status? = none }
-data Imported is Row { link: Link, corrections: Int, import_row: Int }
-data Shown is Json { link: Flat<Link>, corrections: Int, row: Int, from: Sense, to: Sense }
+
+// One of an import's links, as it's read and then as it's sent.
+data InRow is Row { counted: Counted, import_id: Int?, import_row: Int? }
+data WithSenses is Json { counted: Flat<Counted>, row: Int, from: Sense, to: Sense }
 
 fn list_links(
   reader: Reader,
@@ -56,20 +58,22 @@ fn list_links(
   id: Int,
   filter: Filter,
   paging: owned.Wanted<100>,
-) -> Page<Shown> {
+) -> Page<WithSenses> {
   _ = find(edit tx, reader, id)
-  var rows: sql.Rows<Imported> = "select * from {links.with_corrections(reader)} where import_id = {id} and import_row is not null"
+  var rows = links.counted<InRow>(reader).where("import_id = {id}")
   if filter.status is some(status) { rows = rows.where("status = {status}") }
-  page = tx.page<Imported>(rows, "import_row", paging.page())
+  page = tx.page<InRow>(rows, "import_row", paging.page())
 
-  ends =
-    senses.load(edit tx, reader, page.items.flat_map(one => [one.link.from_id, one.link.to_id]))
-  items = page.items.map(one => Shown {
-    link: Flat(one.link),
-    corrections: one.corrections,
-    row: one.import_row,
-    from: ends.get(one.link.from_id),
-    to: ends.get(one.link.to_id),
+  listed = page.items.map(one => one.counted.link.value)
+  ends = senses.load(edit tx, reader, listed.flat_map(link => [link.from_id, link.to_id]))
+  items = page.items.map(one => {
+    link = one.counted.link.value
+    WithSenses {
+      counted: Flat(one.counted),
+      row: one.import_row else panic("the database gives each imported link a row"),
+      from: ends.get(link.from_id),
+      to: ends.get(link.to_id),
+    }
   })
 
   Page { items, next: page.next }

@@ -49,21 +49,21 @@ pub data Link is Json, Row {
 
 // A link as it's shown outside a route. `corrections` counts those that have changed either of its
 // senses since it was proposed.
-pub data Shown is Json, Row { link: Flat<Link>, corrections: Int }
+pub data Counted is Json, Row { link: Flat<Link>, corrections: Int }
 
-pub data Counted is Row { link: Link, corrections: Int, import_id: Int?, import_row: Int? }
-
-pub fn with_corrections(reader: Reader) -> sql.Rows<Counted> {
+// R is a Counted, or a record that has one and some more of the link's columns.
+pub fn counted<R: Row + record of Row>(reader: Reader) -> sql.Rows<R> {
   """
     select link.*, (
-      select count(*) from {corrections.rewordings(reader)} where link_id = link.id) as corrections
+      select count(*) from {corrections.since_proposals(reader)} where link_id = link.id
+    ) as corrections
     from {access.links(reader)}
     """
 }
 
 data NewLink is Json { from_id: Int, to_id: Int, relation: Relation }
 
-fn propose_link(author: Contributor, edit tx: Tx, new: NewLink) -> Created<Shown> {
+fn propose_link(author: Contributor, edit tx: Tx, new: NewLink) -> Created<Counted> {
   if new.from_id == new.to_id {
     fail error.bad_request("a sense can't be linked to itself", code: "same_sense")
   }
@@ -81,18 +81,18 @@ fn propose_link(author: Contributor, edit tx: Tx, new: NewLink) -> Created<Shown
     on conflict do nothing returning *
     """)
     else fail error.conflict("those senses already have a link", code: "already_linked")
-  Created(Shown { link: Flat(link), corrections: 0 })
+  Created(Counted { link: Flat(link), corrections: 0 })
 }
 
-fn show_link(reader: Reader, id: Int) -> Shown {
-  error.found(db.find<Shown>(with_corrections(reader), id))
+fn show_link(reader: Reader, id: Int) -> Counted {
+  error.found(db.find<Counted>(counted<Counted>(reader), id))
 }
 
 data Filter is http.Query { status: Status? = none, sense_id: Int? = none }
 
-fn list_links(reader: Reader, filter: Filter, paging: owned.Wanted<100>) -> Page<Shown> {
-  var rows = with_corrections(reader)
+fn list_links(reader: Reader, filter: Filter, paging: owned.Wanted<100>) -> Page<Counted> {
+  var rows = counted<Counted>(reader)
   if filter.status is some(status) { rows = rows.where("status = {status}") }
   if filter.sense_id is some(id) { rows = rows.where("from_id = {id} or to_id = {id}") }
-  db.page<Shown>(rows, "id", paging.page())
+  db.page<Counted>(rows, "id", paging.page())
 }

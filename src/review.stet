@@ -3,14 +3,14 @@
 import error
 import format { Flat }
 import json { Json }
-import sql { Row }
+import sql
 import server/db { Tx }
 import server/http
 import server/verbs { Verbs }
 import ./access { Contributor }
-import ./corrections { Rewording }
+import ./corrections { Correction }
 import ./imports
-import ./links { Link, Shown }
+import ./links { Counted, Link }
 
 pub fn add_routes(edit router: http.Router<Text>) {
   router.change("POST /links/:id/approve", approve)
@@ -25,13 +25,15 @@ type Count = Int where it >= 0, "must be a whole number from 0"
 // What a link or an import showed when the reviewer read it.
 data AsRead is http.Query { corrections: Count = 0 }
 
-fn approve(caller: Contributor, edit tx: Tx, id: Int, as_read: AsRead) -> Shown {
+fn approve(caller: Contributor, edit tx: Tx, id: Int, as_read: AsRead) -> Counted {
   act(caller, edit tx, id, :approve(as_read))
 }
 
-fn reject(caller: Contributor, edit tx: Tx, id: Int) -> Shown { act(caller, edit tx, id, :reject) }
+fn reject(caller: Contributor, edit tx: Tx, id: Int) -> Counted {
+  act(caller, edit tx, id, :reject)
+}
 
-fn withdraw(caller: Contributor, edit tx: Tx, id: Int) -> Shown {
+fn withdraw(caller: Contributor, edit tx: Tx, id: Int) -> Counted {
   act(caller, edit tx, id, :withdraw)
 }
 
@@ -51,10 +53,7 @@ fn Actor.of(caller: Contributor) -> Actor {
   Actor { id: access.account_id(caller.caller), is_reviewer: access.is_reviewer(caller) }
 }
 
-// What a decision can write.
-data Saved is Row { link: Link, rejected_after: Int? = none }
-
-fn act(caller: Contributor, edit tx: Tx, id: Int, action: Action) -> Shown {
+fn act(caller: Contributor, edit tx: Tx, id: Int, action: Action) -> Counted {
   // An approval is signed by the caller, who is a reviewer and not the link's author.
   claim if succeeds and result.link.value.status == :approved {
     caller.caller.role >= Int(access.Role.reviewer)
@@ -75,27 +74,21 @@ fn act(caller: Contributor, edit tx: Tx, id: Int, action: Action) -> Shown {
   }
 
   actor = Actor.of(caller)
-  rows = access.links_to_write(caller)
-  link = error.found(tx.find<Link>(rows, id))
-  rewordings = corrections.since_proposal(edit tx, caller.caller, id)
-  decided = decide(link, rewordings, action, actor) catch refusal { fail refusal.to_error() }
-  var saved = Saved { link: decided }
-  if action is :reject {
-    saved.rejected_after = corrections.latest(edit tx, caller.caller)
-  }
-
-  tx.save(rows, Saved { link }, saved)
-  Shown { link: Flat(decided), corrections: rewordings.size }
+  link = error.found(tx.find<Link>(access.links(caller.caller), id))
+  changes = corrections.since_proposal(edit tx, caller.caller, id)
+  decided = decide(link, changes, action, actor) catch refusal { fail refusal.to_error() }
+  save(edit tx, caller, decided)
+  Counted { link: Flat(decided), corrections: changes.size }
 }
 
 // Returns the link as it is after the action.
-fn decide(link: Link, rewordings: [Rewording], action: Action, actor: Actor) -> Link {
+fn decide(link: Link, changes: [Correction], action: Action, actor: Actor) -> Link {
   claim succeeds == match action {
     :approve(as_read) => actor.is_reviewer
       and actor.id != link.author_id
       and link.status == :pending
-      and as_read.corrections == rewordings.size
-      and every one in rewordings { one.author_id is some(by) and by != actor.id }
+      and as_read.corrections == changes.size
+      and every one in changes { one.author_id is some(by) and by != actor.id }
     :reject => actor.is_reviewer and link.status is :pending | :approved
     :withdraw => actor.id == link.author_id and link.status == :pending
   }
@@ -117,10 +110,10 @@ fn decide(link: Link, rewordings: [Rewording], action: Action, actor: Actor) -> 
   actor.check_may(action, link.author_id)
   match action {
     :approve(as_read) => {
-      if rewordings.any(one => one.author_id == actor.id) { fail Refusal.own_words }
+      if changes.any(one => one.author_id == actor.id) { fail Refusal.own_words }
       if link.status != :pending { fail Refusal.already_decided }
-      if rewordings.any(one => one.author_id is none) { fail Refusal.unknown_corrector }
-      if as_read.corrections != rewordings.size { fail Refusal.read_again }
+      if changes.any(one => one.author_id is none) { fail Refusal.unknown_corrector }
+      if as_read.corrections != changes.size { fail Refusal.read_again }
       Link { ..link, status: :approved, approved_by: actor.id }
     }
     // An approval may turn out to be a mistake, so an approved link can still be rejected.
@@ -133,6 +126,21 @@ fn decide(link: Link, rewordings: [Rewording], action: Action, actor: Actor) -> 
       Link { ..link, status: :withdrawn }
     }
   }
+}
+
+// Writes a link's new status, and what's recorded with that status.
+fn save(edit tx: Tx, caller: Contributor, decided: Link) {
+  var columns: sql.Assign<access.Links, sql.Everyone> = "status = {decided.status}"
+  match decided.status {
+    :approved => columns.add("approved_by = {decided.approved_by}")
+    :rejected => {
+      rejected_after = corrections.latest(edit tx, caller.caller)
+      columns.add("rejected_by = {decided.rejected_by}, rejected_after = {rejected_after}")
+    }
+    :pending | :withdrawn => {}
+  }
+
+  tx.must_change("update {access.links_to_write(caller)} set {columns} where id = {decided.id}")
 }
 
 data Changed is Json { changed: Int }
@@ -156,7 +164,7 @@ fn approve_import(caller: Contributor, edit tx: Tx, id: Int, as_read: AsRead) ->
     changed: tx.execute_and_count("""
       update {access.links_to_write(caller)} set status = 'approved', approved_by = {actor.id}
       where import_id = {id} and status = 'pending' and id not in (
-        select reworded.link_id from {corrections.rewordings(caller.caller)} reworded
+        select reworded.link_id from {corrections.since_proposals(caller.caller)} reworded
         where reworded.import_id = {id}
           and (reworded.author_id is null or reworded.author_id = {actor.id}))
       """),

@@ -115,15 +115,8 @@ fn reply(author: Contributor, edit tx: Tx, outcome: Outcome) -> http.Response? {
 fn prepare(edit tx: Tx, reader: Reader, given: Entries) -> Plan {
   stored = senses_named(edit tx, reader, given)
   ids = stored.map(sense => sense.id)
-
-  // A rejection says nothing about words that have changed since.
-  existing = tx.all<Link>("""
-    select * from {access.links(reader)}
-    where from_id = any({ids}) and to_id = any({ids}) and (status <> 'rejected' or not exists (
-      select 1 from {access.corrections(reader)}
-      where correction.sense_id in (link.from_id, link.to_id)
-        and correction.number > link.rejected_after))
-    """)
+  links = corrections.without_lapsed_rejections(reader)
+  existing = tx.all<Link>("select * from {links} where from_id = any({ids}) and to_id = any({ids})")
 
   plan.make(given, stored, existing)
 }
