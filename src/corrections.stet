@@ -45,11 +45,7 @@ fn correct_sense(caller: Contributor, edit tx: Tx, id: Int, body: http.Later<New
 
   claim never uses db.Db.write except [save]
 
-  sense = senses.find(edit tx, access.senses(caller.caller), id)
-  if sense.author_id != access.account_id(caller.caller) and not access.is_reviewer(caller) {
-    fail error.forbidden("only its author or a reviewer may correct a sense", code: "not_author")
-  }
-
+  sense = senses.find_to_change(edit tx, caller, id, :correct)
   words = body.read()
   if words.term is none and words.definition is none {
     fail error.bad_request("send a term, a definition or both", code: "no_correction")

@@ -98,7 +98,8 @@ test "a correction that's refused says why, and changes nothing" {
     expect correct_term(ida, 1, "diarrhoea").status() == 403
     for term in ["diarrhoea", "diarhea", ""] {
       refused = correct_term(bob, 1, term)
-      expect refused.status() == 403 and refused.text_at("error").contains("only its author")
+      expect refused.status() == 403
+      expect refused.text_at("error") == "only its author or a reviewer may correct a sense"
     }
 
     for (body, why) in [

@@ -65,7 +65,8 @@ fn list_links(
   page = tx.page<InRow>(rows, "import_row", paging.page())
 
   listed = page.items.map(one => one.counted.link.value)
-  ends = senses.load(edit tx, reader, listed.flat_map(link => [link.from_id, link.to_id]))
+  ids = listed.flat_map(link => [link.from_id, link.to_id])
+  ends = senses.Loaded(tx.all<Sense>(senses.with_ids(access.senses(reader), ids)))
   items = page.items.map(one => {
     link = one.counted.link.value
     WithSenses {

@@ -59,7 +59,7 @@ pub fn in_full(
 ) -> List<Lookalike> {
   rows = corrections.senses_as_of(reader, last_correction)
   ids = found.flat_map(one => copy one.ids)
-  loaded = senses.Loaded(tx.all<Sense>("select * from {rows} where id = any({ids})"))
+  loaded = senses.Loaded(tx.all<Sense>(senses.with_ids(rows, ids)))
   var shown = found.flat_map(one => {
     one.lookalikes(one.ids.map(id => Sense { ..loaded.get(id), is_retired: false }))
   })

@@ -37,11 +37,11 @@ pub fn make(given: Entries, stored: [Stored], existing: [Link]) -> Plan {
   claim result.links.size + result.skipped.size + result.faults.size
     == given.valid.size + given.faults.size
 
-  var plan = Plan { faults: given.faults }, known = Known(stored), said = Said(existing)
+  var plan = Plan { faults: given.faults }, lookup = Lookup(stored), said = Said(existing)
   for entry in given.valid {
-    invariant known.is_index_of(stored)
+    invariant lookup.is_index_of(stored)
 
-    link = known.link_for(entry) catch fault {
+    link = lookup.link_for(entry) catch fault {
       plan.faults.push(fault)
       continue
     }
@@ -49,8 +49,8 @@ pub fn make(given: Entries, stored: [Stored], existing: [Link]) -> Plan {
     match said.judge(link) {
       :add => {
         said.add_live(link.from, link.relation, link.to)
-        if link.from is :new(wording) { _ = known.meanings.add(Meaning.of(wording)) }
-        if link.to is :new(wording) { _ = known.meanings.add(Meaning.of(wording)) }
+        if link.from is :new(wording) { _ = lookup.meanings.add(Meaning.of(wording)) }
+        if link.to is :new(wording) { _ = lookup.meanings.add(Meaning.of(wording)) }
         plan.add(link)
       }
       :skip(reason) => plan.skipped.push(Skip { row: link.row, reason })
@@ -120,10 +120,15 @@ fn Meaning.of(wording: Wording) -> Meaning {
   Meaning { language: wording.language, term_key: wording.term_key, definition: wording.definition }
 }
 
-// It leaves out the retired senses. Only `meanings` has those that earlier rows added.
-type Known { by_id: Map<Int, Wording>, by_wording: Map<Wording, List<Int>>, meanings: Set<Meaning> }
+// Finds the senses that rows name. It leaves out the retired ones. Only `meanings` has those that
+// earlier rows added.
+type Lookup {
+  by_id: Map<Int, Wording>,
+  by_wording: Map<Wording, List<Int>>,
+  meanings: Set<Meaning>,
+}
 
-spec fn Known.is_index_of(self, stored: [Stored]) -> Bool {
+spec fn Lookup.is_index_of(self, stored: [Stored]) -> Bool {
   (every id, wording in @by_id {
     any sense in stored { sense.id == id and sense.has(wording) }
   })
@@ -140,23 +145,23 @@ spec fn Known.is_index_of(self, stored: [Stored]) -> Bool {
     }
 }
 
-fn Known.new(stored: [Stored]) -> Known {
+fn Lookup.new(stored: [Stored]) -> Lookup {
   claim result.is_index_of(stored)
 
-  var known = Known { by_id: Map(), by_wording: Map(), meanings: Set() }
+  var lookup = Lookup { by_id: Map(), by_wording: Map(), meanings: Set() }
   for at, sense in stored {
-    invariant known.is_index_of(stored[..at])
+    invariant lookup.is_index_of(stored[..at])
 
     if sense.is_retired { continue }
-    known.by_id[sense.id] = sense.wording
-    known.by_wording.get_or_insert(sense.wording, []).push(sense.id)
-    _ = known.meanings.add(Meaning.of(sense.wording))
+    lookup.by_id[sense.id] = sense.wording
+    lookup.by_wording.get_or_insert(sense.wording, []).push(sense.id)
+    _ = lookup.meanings.add(Meaning.of(sense.wording))
   }
 
-  known
+  lookup
 }
 
-fn Known.link_for(self, entry: Entry) -> NewLink {
+fn Lookup.link_for(self, entry: Entry) -> NewLink {
   claim every stored: [Stored] {
     if succeeds and @is_index_of(stored) {
       result.from != result.to and result.is_asked_by(entry, stored)
@@ -172,7 +177,7 @@ fn Known.link_for(self, entry: Entry) -> NewLink {
   NewLink { row: entry.row, from, relation: entry.relation, to }
 }
 
-fn Known.find(self, name: Name, row: Int, side: Side) -> End {
+fn Lookup.find(self, name: Name, row: Int, side: Side) -> End {
   claim every stored: [Stored] {
     if succeeds and @is_index_of(stored) { result.is_named_by(name, stored) }
   }

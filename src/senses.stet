@@ -81,11 +81,7 @@ fn add_sense(author: Contributor, edit tx: Tx, new: NewSense) -> Created<Sense> 
 // The database refuses this while the sense has a live link.
 fn retire_sense(caller: Contributor, edit tx: Tx, id: Int) -> Sense {
   rows = access.senses_to_write(caller)
-  sense = error.found(tx.find<Sense>(rows, id))
-  if sense.author_id != access.account_id(caller.caller) and not access.is_reviewer(caller) {
-    fail error.forbidden("only its author or a reviewer may retire a sense", code: "not_author")
-  }
-
+  sense = find_to_change(edit tx, caller, id, :retire)
   retired = Sense { ..copy sense, is_retired: true }
   tx.save(rows, sense, retired)
   retired
@@ -99,11 +95,25 @@ pub fn find(edit tx: Tx, among: sql.Rows<Senses>, id: Int) -> Sense {
   error.found(tx.find<Sense>(among, id))
 }
 
-// Senses that were read by their ids.
-pub type Loaded { by_id: Map<Int, Sense> }
+pub type Change = correct | retire
 
-pub fn load(edit tx: Tx, reader: Reader, ids: [Int]) -> Loaded {
-  Loaded(tx.all<Sense>("select * from {access.senses(reader)} where id = any({ids})"))
+// Fails unless the caller is the sense's author or a reviewer.
+pub fn find_to_change(edit tx: Tx, caller: Contributor, id: Int, change: Change) -> Sense {
+  sense = find(edit tx, access.senses(caller.caller), id)
+  if sense.author_id != access.account_id(caller.caller) and not access.is_reviewer(caller) {
+    fail error.forbidden("only its author or a reviewer may {change} a sense", code: "not_author")
+  }
+
+  sense
+}
+
+// Some senses, by their ids.
+pub type Loaded { by_id: Map<Int, Sense> }
+  claim every id, sense in @by_id { sense.id.value == id }
+
+// The query for a Loaded. `among` is the senses as they are now, or as they were worded earlier.
+pub fn with_ids<T: sql.Named>(among: sql.Rows<T>, ids: [Int]) -> sql.Statement<Sense> {
+  "select * from {among} where id = any({ids})"
 }
 
 pub fn Loaded.new(take senses: List<Sense>) -> Loaded {
@@ -116,7 +126,9 @@ pub fn Loaded.new(take senses: List<Sense>) -> Loaded {
   Loaded { by_id }
 }
 
-pub fn Loaded.get(self, id: Int) -> Sense { @by_id.get(id) else panic("a sense is never deleted") }
+pub fn Loaded.get(self, id: Int) -> read Sense {
+  @by_id.get(id) else panic("a sense is never deleted")
+}
 
 pub data Search is http.Query { language: Language? = none, term: Term? = none }
 

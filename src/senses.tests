@@ -135,7 +135,9 @@ test "a sense that its author or a reviewer retires is no longer found or linked
   with_server(() => {
     (ann, rex) = (add_person("ann", "contributor"), add_person("rex", "reviewer"))
     ids = ["fevre", "feaver", "fever"].map(term => enter_sense(ann, "en", term))
-    expect add_person("bo", "contributor").post("/senses/{ids[0]}/retire", "").status() == 403
+    refused = add_person("bo", "contributor").post("/senses/{ids[0]}/retire", "")
+    expect refused.status() == 403
+    expect refused.text_at("error") == "only its author or a reviewer may retire a sense"
     expect ann.post("/senses/{ids[0]}/retire", "").status() == 200
     expect rex.post("/senses/{ids[1]}/retire", "").status() == 200
     expect ann.post("/senses/{ids[1]}/retire", "").status() == 200

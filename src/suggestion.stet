@@ -7,7 +7,7 @@ import ./access { Senses }
 import ./bridge { Candidate }
 import ./chain { Chain, Effect, Verdict }
 import ./links { Link, Status }
-import ./senses { Register, Sense }
+import ./senses { Loaded, Register, Sense }
 
 pub data Suggestion is Json {
   sense: Sense,
@@ -24,14 +24,6 @@ pub data Route { verdict: Verdict, steps: List<RouteStep> }
 pub data RouteStep { link_id: Int, status: Status, meaning: Effect, to: Word }
 pub data Word { id: Id<Senses>, language: Text, term: Text, register: Register }
 
-// Some senses, by their ids.
-pub type Known { by_id: Map<Int, Sense> }
-  claim every id, sense in @by_id { sense.id.value == id }
-
-pub fn Known.new(senses: [Sense]) -> Known {
-  Known { by_id: Map.of(senses, sense => (sense.id.value, copy sense)) }
-}
-
 // Returns the ids of the senses that `of` needs.
 pub fn senses_named(candidate: Candidate) -> List<Int> {
   var routes = [copy candidate.route] + candidate.corroboration
@@ -39,7 +31,7 @@ pub fn senses_named(candidate: Candidate) -> List<Int> {
   routes.flat_map(route => route.steps.map(step => step.end()))
 }
 
-pub fn of(candidate: Candidate, known: Known) -> Suggestion {
+pub fn of(candidate: Candidate, loaded: Loaded) -> Suggestion {
   // These are about the steps that are shown, so a reader can check the verdict against them.
   claim (result.verdict == :exact)
     == (result.conflicting_route is none
@@ -53,14 +45,14 @@ pub fn of(candidate: Candidate, known: Known) -> Suggestion {
   claim result.shows(candidate)
 
   shown = Suggestion {
-    sense: known.look_up(candidate.route.end()),
+    sense: loaded.get(candidate.route.end()),
     verdict: candidate.verdict(),
     drift: candidate.route.drift(),
     length: candidate.length(),
     support: candidate.support(),
-    route: show(candidate.route, known),
-    supporting_routes: candidate.corroboration.map(route => show(route, known)),
-    conflicting_route: candidate.conflict.map(route => show(route, known)),
+    route: show(candidate.route, loaded),
+    supporting_routes: candidate.corroboration.map(route => show(route, loaded)),
+    conflicting_route: candidate.conflict.map(route => show(route, loaded)),
   }
 
   prove shown.shows(candidate)
@@ -82,14 +74,14 @@ pub fn of(candidate: Candidate, known: Known) -> Suggestion {
   shown
 }
 
-fn show(route: Chain, known: Known) -> Route {
+fn show(route: Chain, loaded: Loaded) -> Route {
   claim result.shows(route)
   claim result.fits_verdict()
   claim result.is_approved() == not route.course().is_unapproved
   claim result.steps.count(step => step.meaning != :keeps) == route.drift()
 
   steps = route.steps.map(step => {
-    sense = known.look_up(step.end())
+    sense = loaded.get(step.end())
     RouteStep {
       link_id: step.link.id,
       status: step.link.status,
@@ -104,8 +96,4 @@ fn show(route: Chain, known: Known) -> Route {
   })
 
   Route { verdict: route.verdict(), steps }
-}
-
-fn Known.look_up(self, id: Int) -> read Sense {
-  @by_id.get(id) else panic("a sense that has a link is never deleted")
 }

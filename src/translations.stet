@@ -140,9 +140,8 @@ fn suggest(
 
   ids = shown.flat_map(candidate => suggestion.senses_named(candidate))
   rows = corrections.senses_as_of(reader, seen.last_correction)
-  named = db.all<Sense>("select * from {rows} where id = any({ids})")
-  known = suggestion.Known(named)
-  candidates = shown.map(candidate => suggestion.of(candidate, known))
+  loaded = senses.Loaded(db.all<Sense>(senses.with_ids(rows, ids)))
+  candidates = shown.map(candidate => suggestion.of(candidate, loaded))
 
   spec followed = network.followed(nearby.links, include_pending)
   prove every candidate in shown { candidate.is_reached(source, followed, nearby.depth) }
