@@ -1,13 +1,18 @@
-// The tables. `stet test` checks every statement in the program against them.
+// The migrations, which make the tables. `stet test` checks every statement in the program against
+// them.
+//
+// This file is a history. Today's rules are in src/database/rules.stet, and each `db_rules` step
+// that's written out here has since been dropped.
 import server/db
 import server/db_rules
 import server/idempotency_sql
+import ./database/rules
 
 pub type Migrations {}
 
 // At startup the server runs any of these that it hasn't run before. To change a table, add a step
-// at the end, and never edit one that has run. For a rule that spans rows, such as a total, add a
-// step from server/db_rules (`stet doc SQL-RULES.checked`).
+// at the end, and never edit one that has run. For a rule that spans rows, such as a total, write
+// it in src/database/rules.stet, and add it as a step (`stet doc SQL-RULES.checked`).
 pub Migrations is db.Schema {
   steps = [
     // Another app has another id, so neither starts on the other's database. Only change it if you
@@ -71,14 +76,7 @@ pub Migrations is db.Schema {
         create index link_by_status on link (status, id)
         """,
     ),
-    db_rules.on_update(
-      "link_is_never_reworded",
-      "link",
-      """
-        new.from_id = old.from_id and new.to_id = old.to_id and new.relation = old.relation
-          and new.author_id = old.author_id
-        """,
-    ),
+    rules.link_is_never_reworded,
     db.step(
       "check_approvals",
       """
@@ -87,77 +85,23 @@ pub Migrations is db.Schema {
           add constraint no_self_approval check (approved_by <> author_id)
         """,
     ),
-    db_rules.on_update(
-      "link_moves_through_review",
-      "link",
-      """
-        new.status = old.status
-          or (old.status in ('pending', 'approved') and new.status = 'rejected')
-          or (old.status = 'pending' and new.status = 'withdrawn')
-          or (old.status = 'pending' and new.status = 'approved' and exists (
-            select 1 from account where id = new.approved_by and role in ('reviewer', 'admin')))
-        """,
-    ),
+    rules.link_moves_through_review,
     db.step("add_retired", "alter table sense add is_retired boolean not null default false"),
-    db_rules.on_update(
-      "retired_sense_is_unlinked",
-      "sense",
-      """
-        not new.is_retired or not (
-          exists (select 1 from link where from_id = new.id and status in ('pending', 'approved'))
-          or exists (select 1 from link where to_id = new.id and status in ('pending', 'approved')))
-        """,
-      message: "that sense still has a pending or an approved link",
-    ),
-    db_rules.on_insert(
-      "new_link_has_no_retired_sense",
-      "link",
-      """
-        not exists (select 1 from sense where id = new.from_id and is_retired)
-          and not exists (select 1 from sense where id = new.to_id and is_retired)
-        """,
-      message: "a retired sense can't be linked",
-    ),
-    // The only way to be approved is then the update that `link_moves_through_review` allows.
-    db_rules.on_insert(
-      "new_link_awaits_review",
-      "link",
-      "new.status = 'pending' and new.approved_by is null and new.rejected_by is null",
-    ),
-    db_rules.on_update(
-      "link_is_signed_as_it_is_decided",
-      "link",
-      """
-        (new.approved_by is not distinct from old.approved_by
-            or (old.status = 'pending' and new.status = 'approved'))
-          and (new.rejected_by is not distinct from old.rejected_by
-            or (old.status <> 'rejected' and new.status = 'rejected'))
-        """,
-    ),
+    rules.retired_sense_is_unlinked,
+    rules.new_link_has_no_retired_sense,
+    rules.new_link_awaits_review,
+    rules.link_is_signed_as_it_is_decided,
     db.step("index_link_by_approver", "create index link_by_approver on link (approved_by)"),
-    // Unlike a rule about a write, this also reads the links that were stored before it.
-    db_rules.always(
-      "approver_is_a_reviewer",
-      "link",
-      """
-        status <> 'approved' or exists (
-          select 1 from account where id = link.approved_by and role in ('reviewer', 'admin'))
-        """,
-    ),
-    db_rules.on_update(
-      "account_keeps_its_role",
-      "account",
-      "new.id = old.id and new.role = old.role",
-    ),
-    // A new `term_key` would show a sense's approved translations under another word.
+    rules.approver_is_a_reviewer,
+    rules.account_keeps_its_role,
     db_rules.on_update(
       "sense_keeps_its_identity",
       "sense",
       "new.id = old.id and new.term_key = old.term_key and new.author_id = old.author_id",
     ),
-    db_rules.on_update("link_keeps_its_id", "link", "new.id = old.id"),
-    db_rules.on_delete("sense_is_never_deleted", "sense", "false"),
-    db_rules.on_delete("link_is_never_deleted", "link", "false"),
+    rules.link_keeps_its_id,
+    rules.sense_is_never_deleted,
+    rules.link_is_never_deleted,
     // The first admin's token is a setting. A stored one would outlast a change of that.
     db.step(
       "first_admin_has_no_stored_token",
@@ -231,15 +175,7 @@ pub Migrations is db.Schema {
         create unique index link_by_import on link (import_id, import_row) where import_id is not null
         """,
     ),
-    // Otherwise a link could be moved into an import after a reviewer had read through it.
-    db_rules.on_update(
-      "link_keeps_its_import",
-      "link",
-      """
-        new.import_id is not distinct from old.import_id
-          and new.import_row is not distinct from old.import_row
-        """,
-    ),
+    rules.link_keeps_its_import,
     db.step(
       "index_pending_link_by_import",
       """
@@ -260,62 +196,21 @@ pub Migrations is db.Schema {
         create index correction_by_sense on correction (sense_id, number)
         """,
     ),
-    db_rules.on_update(
-      "sense_is_reworded_on_record",
-      "sense",
-      """
-        (new.term = old.term and new.definition = old.definition) or exists (
-          select 1 from correction
-          where sense_id = old.id and old_term = old.term and old_definition = old.definition
-            and number = (select max(number) from correction where sense_id = old.id))
-        """,
-    ),
-    db_rules.on_update(
-      "approved_sense_is_never_reworded",
-      "sense",
-      """
-        (new.term = old.term and new.definition = old.definition) or not (
-          exists (select 1 from link where from_id = new.id and status = 'approved')
-          or exists (select 1 from link where to_id = new.id and status = 'approved'))
-        """,
-      message: "a sense with an approved link can't be reworded until a reviewer rejects that link",
-    ),
-    db_rules.on_update(
-      "sense_changes_only_its_words",
-      "sense",
-      """
-        new.id = old.id and new.language = old.language and new.register = old.register
-          and new.author_id = old.author_id and (new.term_key = old.term_key or new.term <> old.term)
-        """,
-    ),
+    rules.sense_is_reworded_on_record,
+    rules.approved_sense_is_never_reworded,
+    rules.sense_changes_only_its_words,
     db_rules.drop("sense_is_never_reworded"),
     db_rules.drop("sense_keeps_its_key_id_and_author"),
     // The number of the latest correction when the link was proposed. That isn't known of the links
     // that were stored already, so every correction counts as later.
     db.step("add_proposed_after", "alter table link add proposed_after bigint not null default 0"),
-    db_rules.on_update(
-      "link_keeps_when_it_was_proposed",
-      "link",
-      "new.proposed_after = old.proposed_after",
-    ),
+    rules.link_keeps_when_it_was_proposed,
     // The corrections that were stored already have no author, so they may be anyone's.
     db.step(
       "add_correction_author",
       "alter table correction add author_id bigint references account",
     ),
-    db_rules.on_update(
-      "no_approval_of_own_words",
-      "link",
-      """
-        old.status = 'approved' or new.status <> 'approved' or not (
-          exists (
-            select 1 from correction where sense_id = new.from_id and number > new.proposed_after
-              and (author_id is null or author_id = new.approved_by))
-          or exists (
-            select 1 from correction where sense_id = new.to_id and number > new.proposed_after
-              and (author_id is null or author_id = new.approved_by)))
-        """,
-    ),
+    rules.no_approval_of_own_words,
     // The number of the latest correction when the link was rejected. For one that was rejected
     // already, every correction counts as earlier. If plain SQL leaves it out, every one always
     // will.
@@ -327,13 +222,6 @@ pub Migrations is db.Schema {
         where status = 'rejected'
         """,
     ),
-    db_rules.on_update(
-      "link_keeps_when_it_was_rejected",
-      "link",
-      """
-        new.rejected_after is not distinct from old.rejected_after
-          or (old.status <> 'rejected' and new.status = 'rejected')
-        """,
-    ),
+    rules.link_keeps_when_it_was_rejected,
   ]
 }
