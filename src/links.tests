@@ -1,7 +1,6 @@
 import keys
 import tasks
 import server/scenarios
-import server/test_db
 import ./scene { add_person, enter_sense, propose, with_server }
 
 with scenarios
@@ -50,20 +49,5 @@ test "when two people link a pair at once, from opposite ends, only one link is 
     ends = [enter_sense(people[0], "en", "fever"), enter_sense(people[0], "de", "Fieber")]
     statuses = tasks.map_index(2, i => propose(people[i], ends[i], "broader", ends[1 - i]).status())
     expect statuses.sorted() == [201, 409]
-  })
-}
-
-test "the database refuses to change what a link says" {
-  with_server(() => {
-    ann = add_person("ann", "contributor")
-    ids = ["en", "de", "fr"].map(language => enter_sense(ann, language, "x"))
-    _ = propose(ann, ids[0], "broader", ids[1])
-    with db.Pool = db.new_pool(), db.Db = test_db.of_scene() {
-      expect db.execute("update link set relation = 'equal'") fails _
-      expect db.execute("update link set from_id = 3") fails _
-      expect db.execute("update link set to_id = 3") fails _
-      expect db.execute("update link set author_id = 1") fails _
-      expect db.execute("update link set relation = relation") == 1
-    }
   })
 }

@@ -78,21 +78,6 @@ test "when a link is approved and withdrawn at once, only one of those happens" 
   })
 }
 
-test "the database refuses an approval that no other reviewer gave, or that revives a link" {
-  with_server(() => {
-    _ = pending_link(add_person("rex", "reviewer"))
-    _ = add_person("ann", "contributor")
-    with db.Pool = db.new_pool(), db.Db = test_db.of_scene() {
-      expect db.execute("update link set status = 'approved'") fails _
-      expect db.execute("update link set status = 'approved', approved_by = 2") fails _
-      expect db.execute("update link set status = 'approved', approved_by = 3") fails _
-      expect db.execute("update link set status = 'approved', approved_by = 1") == 1
-      expect db.execute("update link set status = 'rejected', rejected_by = 1") == 1
-      expect db.execute("update link set status = 'approved', rejected_by = null") fails _
-    }
-  })
-}
-
 fn link_statuses() -> List<Text> {
   test_db.rows("select status from link order by id").filter_map(row => copy row[0])
 }

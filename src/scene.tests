@@ -1,6 +1,7 @@
 // Helpers for the tests that run the real server beside an empty database.
 import json
 import keys { FakeKeys }
+import sql
 import unicode
 import server/db { Schema }
 import server/scenarios { Reply, TestClient, as_user }
@@ -84,4 +85,16 @@ pub fn chars_that_are(property: Str) -> List<Char> {
   }
 
   found
+}
+
+// Sends plain SQL to the scene's database. Returns "done", or else the refusal's words, which name
+// the rule.
+pub fn outcome(statement: sql.Statement) -> Text {
+  with db.Pool = db.new_pool(), db.Db = test_db.of_scene() {
+    changed = db.execute(statement) catch e {
+      return "{e.detail()}".trim_prefix("it broke the rule ")
+    }
+
+    if changed > 0 { "done" } else { "no rows" }
+  }
 }

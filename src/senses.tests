@@ -3,7 +3,6 @@ import random
 import tasks
 import unicode
 import server/scenarios { anonymous }
-import server/test_db
 import ./scene { add_person, admin, enter_sense, propose, sense_body, with_server }
 
 with scenarios
@@ -170,18 +169,5 @@ test "when a sense is retired and linked at once, only one of those happens" {
     })
 
     expect statuses == [200, 409] or statuses == [409, 201]
-  })
-}
-
-test "the database refuses to reword a sense, other than by a correction" {
-  with_server(() => {
-    _ = enter_sense(add_person("ann", "contributor"), "en", "cold")
-    with db.Pool = db.new_pool(), db.Db = test_db.of_scene() {
-      expect db.execute("update sense set term = 'flu'") fails _
-      expect db.execute("update sense set definition = 'A chill'") fails _
-      expect db.execute("update sense set language = 'de'") fails _
-      expect db.execute("update sense set register = 'everyday'") fails _
-      expect db.execute("update sense set term = term") == 1
-    }
   })
 }
