@@ -10,10 +10,15 @@ import ./text
 with scenarios
 with Keys, keys.KeyChecks = scene.fake_keys()
 
+// The server isn't started, since that would upgrade the database.
+fn with_database_before(version: Version, steps: fn()) {
+  test_db.run(server.main, steps_of(Version.all[..Int(version)]), autostart: false, steps)
+}
+
 // Runs the server on a database from before it refused such rows, with one link that was stored
 // as approved by someone in this role.
 fn with_old_approval(role: Str, steps: fn()) {
-  test_db.run(server.main, Migrations.steps[..12], autostart: false, () => {
+  with_database_before(:guarded_approvals, () => {
     expect outcome("insert into account (name, role) values ('rex', {role})") == "done"
     expect outcome("""
       insert into sense (language, term, term_key, definition, register, author_id)
@@ -53,7 +58,7 @@ test "an upgrade stops at a reader's approval, until that link is rejected" {
 }
 
 test "an upgrade ends a stored token of the first admin's, and no other" {
-  test_db.run(server.main, Migrations.steps[..21], autostart: false, () => {
+  with_database_before(:unstored_admin_token, () => {
     expect outcome("insert into account (name, role) values ('bo', 'admin')") == "done"
     expect outcome("update account set token_hash = convert_to(name, 'UTF8')") == "done"
     start_server()
@@ -64,7 +69,7 @@ test "an upgrade ends a stored token of the first admin's, and no other" {
 }
 
 test "an upgrade gives each stored term the key that it's now looked up by" {
-  test_db.run(server.main, Migrations.steps[..22], autostart: false, () => {
+  with_database_before(:keys_as_read, () => {
     marks = ["Default_Ignorable_Code_Point", "Z", "P"].flat_map(kind => scene.chars_that_are(kind))
     signs = ["Script=Latin", "Lm", "Mn"].flat_map(kind => scene.chars_that_are(kind))
       + List.filled_by(0x100, i => Char(u32(0xff00 + i)))
@@ -85,7 +90,7 @@ test "an upgrade gives each stored term the key that it's now looked up by" {
 }
 
 test "a stored term is found by ordinary typing after an upgrade, and shown as it was entered" {
-  test_db.run(server.main, Migrations.steps[..25], autostart: false, () => {
+  with_database_before(:keys_as_typed, () => {
     terms: List<Text> = ["Crohn’s disease", "м'яз", "ＭＲＩ", "İnme", "ağrı", "HIV", "fièvre"]
     old_keys = terms.map(term => unicode.name_key(term))
     expect outcome("""
@@ -114,7 +119,7 @@ test "a stored term is found by ordinary typing after an upgrade, and shown as i
 // has the pending links 1, between senses 1 and 2, and 2, between 3 and 4. Link 3 joins 2 and 3,
 // and is rejected. Sense 2 has been corrected, and the import's author is the admin.
 fn with_old_correction(steps: fn()) {
-  test_db.run(server.main, Migrations.steps[..37], autostart: false, () => {
+  with_database_before(:tracked_corrections, () => {
     expect outcome("""
       with senses as (
           insert into sense (language, term, term_key, definition, register, author_id)
