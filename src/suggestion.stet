@@ -5,6 +5,7 @@ import json { Json }
 import server/row_ids { Id }
 import ./access { Senses }
 import ./bridge { Candidate }
+import ./bridge/support
 import ./chain { Chain, Effect, Verdict }
 import ./links { Link, Status }
 import ./senses { Loaded, Register, Sense }

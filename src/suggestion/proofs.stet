@@ -23,7 +23,7 @@ spec fn Route.shows(self, route: Chain) -> Bool {
 }
 
 proof fn independent_as_shown(a: Route, a_chain: Chain, b: Route, b_chain: Chain) {
-  require a.shows(a_chain) and b.shows(b_chain) and bridge.are_independent(a_chain, b_chain)
+  require a.shows(a_chain) and b.shows(b_chain) and support.are_independent(a_chain, b_chain)
   claim share_nothing(a, b)
 }
 
