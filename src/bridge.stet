@@ -64,7 +64,7 @@ pub fn candidates(
   claim has_uncertain_last(result.best_first)
 
   network = Network(links, include_pending)
-  search = network.search(source, max_links, thorough_for: 0, _ => :visit)
+  search = network.search(source, max_links, :quick, _ => :visit)
   arrivals = routes.arrivals_at(targets, search)
   check = conflicts.check(network, search, source, targets, max_links, conflict_allowance)
   var found = List<Candidate>(), counter = support.Counter(search, support_allowance)

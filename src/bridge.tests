@@ -1,6 +1,7 @@
 import random
 import ./links { Relation, Status }
 import ./model { Answer, Question, Trail }
+import ./network { Effort }
 
 // Reads links such as "0=1 1<2 3>2?", where "1<2" says that 2 is broader than 1, and "?" that the
 // link is pending, "x" that it was rejected, and "w" that it was withdrawn.
@@ -67,8 +68,8 @@ test "when equally short routes disagree, the translation isn't called exact" {
 
 test "only a thorough search gets past a sense that the first chain has passed" {
   network = Network(parse_links("0=9 9<2 0=1 1<2 2=3 3=9"), true)
-  for (thorough_for, lengths) in [(0, "1"), (1000, "1 4")] {
-    search = network.search(0, 4, thorough_for, visit => {
+  for (effort, lengths) in [(Effort.quick, "1"), (:thorough_for(1000), "1 4")] {
+    search = network.search(0, 4, effort, visit => {
       if visit.course.has_narrowed { :skip } else { :visit }
     })
 

@@ -86,17 +86,24 @@ spec fn steps_to(visits: [Visit], last: Int?) -> [Step] {
 
 pub type Choice = visit | skip | visit_and_stop
 
-// A sense is visited once for each course that reaches it, since the shortest chain may drift where
-// a longer one doesn't. No chain comes to the same sense twice, so where links contradict each
-// other, that one visit may close the only way on.
+// A quick search visits a sense once for each course that reaches it, since the shortest chain may
+// drift where a longer one doesn't. No chain comes to the same sense twice, so where links
+// contradict each other, that one visit may close the only way on.
 //
-// Until it has tried `thorough_for` steps, the search also visits a sense again by chains that
-// leave other ways open. If it ends sooner, it has a shortest chain for each certain verdict.
+// A thorough search also visits a sense again by chains that leave other ways open, until it has
+// tried that many steps, and then goes on as a quick one. If it ends sooner, it has a shortest
+// chain for each certain verdict.
+pub type Effort = quick | thorough_for(Int)
+
+fn Effort.is_thorough_after(self, steps_tried: Int) -> Bool {
+  self is :thorough_for(steps) and steps_tried < steps
+}
+
 pub fn Network.search(
   self,
   start: Int,
   max_links: Int,
-  thorough_for: Int,
+  effort: Effort,
   choose: fn(Visit) -> Choice,
 ) -> Search {
   claim every visit in result.visits { @has_chain(start, max_links, visit.steps) }
@@ -110,14 +117,14 @@ pub fn Network.search(
     invariant every visit in search.visits { choose(visit) != :skip }
 
     if @steps_from.get(sense) is some(steps) {
-      equals = if thorough_for > 0 { search.equals_on(previous) } else { List<Int>() }
+      equals = if effort is :thorough_for(_) { search.equals_on(previous) } else { List<Int>() }
       for step in steps {
         invariant search.is_at(previous, start, sense, course, length)
         invariant every visit in search.visits { @has_chain(start, max_links, visit.steps) }
         invariant every visit in search.visits { choose(visit) != :skip }
 
         search.steps_tried += 1
-        is_thorough = search.steps_tried < thorough_for
+        is_thorough = effort.is_thorough_after(search.steps_tried)
         next_course = course.after(step)
         end = (step.end(), next_course)
         if (not is_thorough and seen.has(end)) or search.has_left(previous, step.end()) { continue }

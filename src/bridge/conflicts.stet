@@ -46,7 +46,7 @@ pub fn check(
   }
 
   search = network.in_order_of_senses()
-    .search(source, max_links, thorough_for: allowance, visit => {
+    .search(source, max_links, :thorough_for(allowance), visit => {
       if visit.course.is_certain() { :visit } else { :skip }
     })
 

@@ -1,6 +1,6 @@
 // Finds more routes that say the same as a candidate's, and share no evidence with it.
 import ../chain { Chain }
-import ../network { Network, Search }
+import ../network { Effort, Network, Search }
 import ./routes { is_route }
 
 // Each of `others` widens, narrows and waits for review just if `route` does, and no evidence is
@@ -95,12 +95,12 @@ fn Counter.fresh_route(
   claim if result is some(other) { used.is_avoided_by(other) }
 
   // A quick search can only miss a route that drifts if a shorter one of equals crosses it.
-  first = try @search_back(route, used, network, max_links, is_thorough: false)
+  first = try @search_back(route, used, network, max_links, :quick, :same_or_milder)
   if first.course() == route.course() { return first }
 
   // A thorough search costs far less if it has few links to spare, so it gets one more each time.
   for most_links in first.steps.size..=max_links {
-    other = @search_back(route, used, network, most_links, is_thorough: true)
+    other = @search_back(route, used, network, most_links, :thorough_for(@steps_left), :same)
     if @is_out_of_steps() { break }
     if other is not none { return other }
   }
@@ -108,31 +108,36 @@ fn Counter.fresh_route(
   none
 }
 
+// The courses that a search stops at, compared with the route's. A milder one lacks some of its
+// widening, narrowing or waiting for review, and has none of its own.
+type Goal = same | same_or_milder
+
 // It searches back from the candidate, so that `distances` from the source can rule out a sense
-// that's too far away to be on such a route. A quick search also stops at one that drifts less.
+// that's too far away to be on such a route.
 fn Counter.search_back(
   edit self,
   route: Chain,
   used: Evidence,
   network: Network,
   max_links: Int,
-  is_thorough: Bool,
+  effort: Effort,
+  goal: Goal,
 ) -> Chain? {
   claim if result is some(other) {
     is_route(other, route.start(), route.end(), network.links, max_links)
   }
 
-  claim if result is some(other) and is_thorough { other.course() == route.course() }
+  claim if result is some(other) and goal == :same { other.course() == route.course() }
   claim if result is some(other) { used.is_avoided_by(other) }
 
   (source, course_back) = (route.start(), route.reversed().course())
-  thorough_for = if is_thorough { @steps_left } else { 0 }
-  search = network.search(route.end(), max_links, thorough_for, visit => {
+  search = network.search(route.end(), max_links, effort, visit => {
     sense = visit.step.end()
     if used.links.has(visit.step.link.id) or used.senses.has(sense) { return :skip }
     if not visit.course.can_become(course_back) { return :skip }
     if sense == source {
-      return if visit.course == course_back or not is_thorough { :visit_and_stop } else { :skip }
+      is_goal = visit.course == course_back or goal == :same_or_milder
+      return if is_goal { :visit_and_stop } else { :skip }
     }
 
     is_in_reach = @distances.get(sense) is some(left) and visit.length + left <= max_links
@@ -151,7 +156,7 @@ fn Counter.search_back(
     not used.links.has(step.link.id) and not used.senses.has(step.end())
   }
 
-  prove not is_thorough or back.course() == course_back
+  prove if goal == :same { back.course() == course_back }
   back.reversed()
 }
 
