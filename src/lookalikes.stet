@@ -1,5 +1,6 @@
 // Finds the senses that are spelled like those that an import adds, whether they're stored or added
 // by an earlier row. They're only shown to the contributor, who knows whether they mean the same.
+import format { Flat }
 import json { Json }
 import sql { Row }
 import server/db { Tx }
@@ -9,10 +10,15 @@ import ./entries { Side }
 import ./plan { Origin, Plan }
 import ./senses { Sense }
 
-// One spelling that an import adds, first at `row` and `side`, and then at each of `later`. `ids`
-// are those of the oldest stored senses that a lookup of it finds. These are kept for a repeat, and
-// wouldn't fit if each added sense had its own lists.
-pub data Found is Json { row: Int, side: Side, ids: List<Int>, later: List<Origin> = [] }
+// One spelling that an import adds, and each place that adds it. `ids` are those of the oldest
+// stored senses that a lookup of it finds. These are kept for a repeat, and wouldn't fit if each
+// added sense had its own lists.
+//
+// The first place is apart from the rest, and flat, because older versions kept only one place, as
+// `row` and `side`. A repeat has to read what they kept.
+pub data Found is Json { first: Flat<Origin>, ids: List<Int>, later: List<Origin> = [] }
+
+fn Found.places(self) -> List<Origin> { [@first.value] + @later }
 
 const max_shown = 5
 
@@ -37,10 +43,10 @@ pub fn find(edit tx: Tx, reader: Reader, planned: Plan) -> List<Found> {
   var found = Map<(Text, Text), Found>()
   for wording, origin in planned.senses {
     spelling = (wording.language, wording.term_key)
-    if edit found.get(spelling) is some(first) {
-      first.later.push(origin)
+    if edit found.get(spelling) is some(earlier) {
+      earlier.later.push(origin)
     } else {
-      found[spelling] = Found { row: origin.row, side: origin.side, ids: ids.get(spelling) else [] }
+      found[spelling] = Found { first: Flat(origin), ids: ids.get(spelling) else [] }
     }
   }
 
@@ -69,7 +75,7 @@ pub fn in_full(
 }
 
 fn Found.lookalikes(self, stored: List<Sense>) -> List<Lookalike> {
-  added = [Origin { row: @row, side: @side }] + @later
+  added = @places()
   var all_rows = added.map(origin => origin.row)
   all_rows.dedup()
   added.filter_map(origin => {

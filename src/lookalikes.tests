@@ -68,5 +68,6 @@ test "a sheet that spells one sense in two ways is warned" {
   })
 }
 
-// as an older version kept it
-expect json.decode<Found>(`{"row":2,"side":"to","ids":[1]}`).later == []
+// This is how an older version kept it.
+expect json.decode<Found>(`{"row":2,"side":"to","ids":[1]}`).places()
+  == [Origin { row: 2, side: :to }]

@@ -49,9 +49,7 @@ pub fn make(given: Entries, stored: [Stored], existing: [Link]) -> Plan {
     match said.judge(link) {
       :add => {
         said.add_live(link.from, link.relation, link.to)
-        if link.from is :new(wording) { _ = lookup.meanings.add(Meaning.of(wording)) }
-        if link.to is :new(wording) { _ = lookup.meanings.add(Meaning.of(wording)) }
-        plan.add(link)
+        plan.add(link, edit lookup)
       }
       :skip(reason) => plan.skipped.push(Skip { row: link.row, reason })
       :conflict(relation) => plan.faults.push(Fault {
@@ -96,19 +94,28 @@ spec fn End.is_named_by(self, name: Name, stored: [Stored]) -> Bool {
 
 spec fn Stored.has(self, wording: Wording) -> Bool { @wording == wording and not @is_retired }
 
-// A row that's skipped has a link already, so it has no sense to add.
-fn Plan.add(edit self, take link: NewLink) {
+// Adds a link and its new senses, which later rows can then see in `lookup`. A row that's skipped
+// has a link already, so it has no sense to add.
+fn Plan.add(edit self, take link: NewLink, edit lookup: Lookup) {
   claim @links == old @links + [old link] and @skipped == old @skipped and @faults == old @faults
-
-  if link.from is :new(wording) {
-    _ = @senses.get_or_insert(wording, Origin { row: link.row, side: :from })
+  claim every stored: [Stored] {
+    if (old lookup).is_index_of(stored) { lookup.is_index_of(stored) }
   }
 
-  if link.to is :new(wording) {
-    _ = @senses.get_or_insert(wording, Origin { row: link.row, side: :to })
+  for side in Side.all {
+    :new(wording) = link.end(side) else continue
+    _ = @senses.get_or_insert(wording, Origin { row: link.row, side })
+    lookup.add_meaning(wording)
   }
 
   @links.push(link)
+}
+
+fn NewLink.end(self, side: Side) -> read End {
+  match side {
+    :from => @from
+    :to => @to
+  }
 }
 
 // ## Senses
@@ -155,11 +162,13 @@ fn Lookup.new(stored: [Stored]) -> Lookup {
     if sense.is_retired { continue }
     lookup.by_id[sense.id] = sense.wording
     lookup.by_wording.get_or_insert(sense.wording, []).push(sense.id)
-    _ = lookup.meanings.add(Meaning.of(sense.wording))
+    lookup.add_meaning(sense.wording)
   }
 
   lookup
 }
+
+fn Lookup.add_meaning(edit self, wording: Wording) { _ = @meanings.add(Meaning.of(wording)) }
 
 fn Lookup.link_for(self, entry: Entry) -> NewLink {
   claim every stored: [Stored] {
