@@ -1,6 +1,6 @@
 import keys
 import server/scenarios
-import ./scene { add_person, admin, glossary_a, sheet_of, upload, with_server }
+import ./scene { add_person, admin, migraine_sheet, sheet_of, upload, with_server }
 
 with scenarios
 with Keys, keys.KeyChecks = scene.fake_keys()
@@ -8,10 +8,10 @@ with Keys, keys.KeyChecks = scene.fake_keys()
 test "imports are listed oldest first, with the number of links that are still pending" {
   with_server(() => {
     (ann, ida) = (add_person("ann", "contributor"), add_person("ida", "reader"))
-    _ = upload(ann, glossary_a(), is_dry_run: true)
+    _ = upload(ann, migraine_sheet(), is_dry_run: true)
     expect ida.get("/imports").json_at("items") == "[]"
 
-    _ = (upload(ann, glossary_a()), upload(admin(), glossary_a()))
+    _ = (upload(ann, migraine_sheet()), upload(admin(), migraine_sheet()))
     expect scene.propose(ann, 1, "broader", 3).status() == 201
     expect ida.get("/imports").json_at("items")
       == `[{"id":1,"author_id":2,"pending":2,"corrections":0},{"id":2,"author_id":1,"pending":0,"corrections":0}]`
@@ -26,7 +26,10 @@ test "imports are listed oldest first, with the number of links that are still p
 test "an import's links are listed in row order, with their senses in full" {
   with_server(() => {
     (ann, ida) = (add_person("ann", "contributor"), add_person("ida", "reader"))
-    _ = (upload(ann, glossary_a()), upload(ann, "from_id,relation,to_id\n2,equal,1\n\n1,broader,3"))
+    _ = (
+      upload(ann, migraine_sheet()),
+      upload(ann, "from_id,relation,to_id\n2,equal,1\n\n1,broader,3"),
+    )
     listed = ida.get("/imports/1/links")
     expect listed.int_at("items.size") == 2 and listed.int_at("items.0.row") == 2
     (migraine, headache) = (ida.get("/senses/2"), ida.get("/senses/3"))

@@ -1,6 +1,6 @@
 import keys
 import server/scenarios
-import ./scene { add_person, enter_sense, glossary_a, sheet_of, upload, with_server }
+import ./scene { add_person, enter_sense, migraine_sheet, sheet_of, upload, with_server }
 
 with scenarios
 with Keys, keys.KeyChecks = scene.fake_keys()
@@ -8,7 +8,7 @@ with Keys, keys.KeyChecks = scene.fake_keys()
 test "a sense that's only spelled like a stored one is added, until its id is filled in" {
   with_server(() => {
     ann = add_person("ann", "contributor")
-    _ = upload(ann, glossary_a())
+    _ = upload(ann, migraine_sheet())
     row = "fr,migraine,Céphalée pulsatile,clinical,equal,en,Migraine,A recurring headache,clinical"
     tried = upload(ann, sheet_of([row]), is_dry_run: true)
     expect tried.int_at("senses_added") == 2

@@ -3,7 +3,8 @@ import tasks
 import server/scenarios { TestClient }
 import server/test_db
 import ./scene {
-  add_person, admin, correct_term, enter_sense, glossary_a, propose, sheet_of, upload, with_server,
+  add_person, admin, correct_term, enter_sense, migraine_sheet, propose, sheet_of, upload,
+  with_server,
 }
 
 with scenarios
@@ -85,7 +86,7 @@ fn link_statuses() -> List<Text> {
 test "a reviewer rejects an import's bad rows, and then approves the rest" {
   with_server(() => {
     (ann, rex) = (add_person("ann", "contributor"), add_person("rex", "reviewer"))
-    _ = upload(ann, glossary_a())
+    _ = upload(ann, migraine_sheet())
     _ = (upload(ann, "from_id,relation,to_id\n1,broader,3"), pending_link(ann))
     for other in [ann, add_person("bo", "contributor"), add_person("ida", "reader")] {
       expect other.post("/imports/1/approve", "").status() == 403
@@ -99,7 +100,7 @@ test "a reviewer rejects an import's bad rows, and then approves the rest" {
     expect link_statuses() == ["approved", "rejected", "pending", "pending"]
     expect ann.get("/links/1").int_at("approved_by") == 3
 
-    again = upload(ann, glossary_a())
+    again = upload(ann, migraine_sheet())
     expect again.int_at("senses_added") == 0 and again.int_at("links_added") == 0
     expect again.json_at("skipped")
       == `[{"row":2,"reason":"duplicate"},{"row":3,"reason":"rejected"},{"row":4,"reason":"rejected"}]`
@@ -146,7 +147,7 @@ test "only its author withdraws an import, which can then be sent again" {
 test "when an import is approved and withdrawn at once, all its links go the same way" {
   with_server(() => {
     people = [add_person("rex", "reviewer"), add_person("ann", "contributor")]
-    (_, actions) = (upload(people[1], glossary_a()), ["approve", "withdraw"])
+    (_, actions) = (upload(people[1], migraine_sheet()), ["approve", "withdraw"])
     changed =
       tasks.map_index(2, i => people[i].post("/imports/1/{actions[i]}", "").int_at("changed"))
     expect changed.sorted() == [0, 2]

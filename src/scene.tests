@@ -57,14 +57,15 @@ pub fn propose(author: TestClient, from_id: Int, relation: Str, to_id: Int) -> R
   author.post("/links", body.finish())
 }
 
-// Puts these rows under the header that the ticket's cases use.
+// Puts these rows under a header that names each side by its wording, and has no ids.
 pub fn sheet_of(rows: [Str]) -> Text {
   from = "from_language,from_term,from_definition,from_register"
   "{from},relation,to_language,to_term,to_definition,to_register\n{rows.join("\n")}\n"
 }
 
-// Its last row repeats the one before, from the other end.
-pub fn glossary_a() -> Text {
+// Three senses and two links, from Ukrainian to Somali through English. Its last row repeats the
+// one before, from the other end.
+pub fn migraine_sheet() -> Text {
   sheet_of([
     `uk,мігрень,Напади головного болю,clinical,equal,en,migraine,"Throbbing, one-sided headache",clinical`,
     `EN,migraine,"Throbbing, one-sided headache",clinical,broader,so,madax xanuun,Any pain in the head,everyday`,

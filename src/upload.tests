@@ -2,7 +2,7 @@ import keys
 import tasks
 import server/scenarios { Reply }
 import server/test_db
-import ./scene { add_person, admin, glossary_a, sheet_of, with_server }
+import ./scene { add_person, admin, migraine_sheet, sheet_of, with_server }
 
 with scenarios
 with Keys, keys.KeyChecks = scene.fake_keys()
@@ -27,11 +27,11 @@ test "a dry run stores nothing, and the real run adds what it said, for review" 
     ann = add_person("ann", "contributor")
     figures =
       `"senses_added":3,"links_added":2,"skipped":[{"row":4,"reason":"duplicate"}],"lookalikes":[]`
-    tried = scene.upload(ann, glossary_a(), is_dry_run: true)
+    tried = scene.upload(ann, migraine_sheet(), is_dry_run: true)
     expect tried.status() == 200 and tried.body == "\{{figures}}"
     expect counts() == ["0", "0", "0"]
 
-    done = scene.upload(ann, "\u{feff}" + glossary_a().replace("\n", "\r\n"))
+    done = scene.upload(ann, "\u{feff}" + migraine_sheet().replace("\n", "\r\n"))
     expect done.status() == 201 and done.body == "\{\"id\":1,{figures}}"
     expect ann.get("/links/2").body
       == `{"id":2,"from_id":2,"to_id":3,"relation":"broader","status":"pending","author_id":2,"corrections":0}`
@@ -42,7 +42,7 @@ test "a dry run stores nothing, and the real run adds what it said, for review" 
     expect pending.text_at("items.0.candidates.0.sense.term") == "madax xanuun"
     expect pending.text_at("items.0.candidates.0.verdict") == "broader"
 
-    again = scene.upload(ann, glossary_a())
+    again = scene.upload(ann, migraine_sheet())
     expect again.status() == 201 and added(again) == (0, 0)
     expect again.json_at("skipped")
       == `[{"row":2,"reason":"duplicate"},{"row":3,"reason":"duplicate"},{"row":4,"reason":"duplicate"}]`
@@ -53,7 +53,7 @@ test "a dry run stores nothing, and the real run adds what it said, for review" 
 test "uploads at the same moment add no more than one does" {
   with_server(() => {
     people = [add_person("ann", "contributor"), add_person("bo", "contributor")]
-    replies = tasks.map_index(3, i => scene.upload(people[i % 2], glossary_a()))
+    replies = tasks.map_index(3, i => scene.upload(people[i % 2], migraine_sheet()))
     expect replies.map(reply => added(reply)).sorted() == [(0, 0), (0, 0), (3, 2)]
     expect counts() == ["3", "2", "3"]
   })
@@ -65,13 +65,13 @@ test "an upload that's repeated under its key gets the first reply" {
     ann = plain.with_header("idempotency-key", "monday")
     _ = scene.enter_sense(plain, "en", "migraine")
     expect scene.upload(ann, "relation\nequal").status() == 422
-    expect scene.upload(ann, glossary_a(), is_dry_run: true).status() == 200
+    expect scene.upload(ann, migraine_sheet(), is_dry_run: true).status() == 200
 
-    replies = tasks.map_index(2, _ => scene.upload(ann, glossary_a()))
+    replies = tasks.map_index(2, _ => scene.upload(ann, migraine_sheet()))
     expect replies[0].status() == 201 and replies[0].int_at("lookalikes.size") == 1
     expect replies[1].status() == 201 and replies[1].body == replies[0].body
     expect plain.post("/senses/1/retire", "").status() == 200
-    expect scene.upload(ann, glossary_a()).body == replies[0].body
+    expect scene.upload(ann, migraine_sheet()).body == replies[0].body
 
     expect scene.upload(ann, sheet_of([])).text_at("code") == "key_reused"
     expect ann.post("/senses", scene.sense_body("en", "flu")).text_at("code") == "key_reused"
@@ -85,7 +85,7 @@ test "a repeated upload shows its lookalikes as they were worded the first time"
     ann = plain.with_header("idempotency-key", "monday")
     for term in ["migraine", "migrane", "Migraine"] { _ = scene.enter_sense(plain, "en", term) }
     _ = scene.correct_term(plain, 2, "MIGRAINE")
-    first = scene.upload(ann, glossary_a())
+    first = scene.upload(ann, migraine_sheet())
     expect [0, 1, 2].map(i => first.text_at("lookalikes.0.senses.{i}.term"))
       == ["migraine", "MIGRAINE", "Migraine"]
 
@@ -95,7 +95,7 @@ test "a repeated upload shows its lookalikes as they were worded the first time"
       (1, `{"term":"hemicrania","definition":"Pain in half the head"}`),
     ] {
       expect plain.post("/senses/{id}/correct", body).status() == 200
-      expect scene.upload(ann, glossary_a()).body == first.body
+      expect scene.upload(ann, migraine_sheet()).body == first.body
     }
   })
 }
@@ -104,10 +104,10 @@ test "whatever fails, an import is stored whole or not at all" {
   with_server(() => {
     ann = add_person("ann", "contributor").with_header("idempotency-key", "monday")
     var is_acknowledged = false
-    simulate(() => is_acknowledged = scene.upload(ann, glossary_a()).end is :status(201))
+    simulate(() => is_acknowledged = scene.upload(ann, migraine_sheet()).end is :status(201))
     expect counts() == ["3", "2", "1"] or (not is_acknowledged and counts() == ["0", "0", "0"])
 
-    expect scenarios.becomes_true(5m, () => scene.upload(ann, glossary_a()).end is :status(201))
+    expect scenarios.becomes_true(5m, () => scene.upload(ann, migraine_sheet()).end is :status(201))
     expect counts() == ["3", "2", "1"]
   })
 }
@@ -181,12 +181,12 @@ test "a row is faulty if its id is one meaning of a word, and its definition is 
 test "an upload is refused for its sender, its form or its size" {
   with_server(() => {
     ann = add_person("ann", "contributor")
-    expect scene.upload(add_person("ida", "reader"), glossary_a(), each(false, true)).status()
+    expect scene.upload(add_person("ida", "reader"), migraine_sheet(), each(false, true)).status()
       == 403
     expect scene.upload(ann, "relation,notes\n").status() == 400
     expect scene.upload(ann, "relation\n\"equal").status() == 400
     expect ann.call_with_bytes("POST", "/imports", concat(["to_term\n", [0xe9]])).status() == 400
-    expect ann.post("/imports?dry_run=maybe", glossary_a(), :text).status() == 400
+    expect ann.post("/imports?dry_run=maybe", migraine_sheet(), :text).status() == 400
     expect scene.upload(ann, "relation\n" + "equal\n".repeat(5001)).status() == 413
     expect counts() == ["0", "0", "0"]
 

@@ -1,10 +1,9 @@
 #!/usr/bin/env python3
 """Sends the built server the largest corrections, many at once, and beside approvals."""
 import json
-import time
 from concurrent.futures import ThreadPoolExecutor
 
-from glossary import MOST_SECONDS, call, link, run, save, sense
+from glossary import call, link, reviewer_token, run, save, sense, timed
 
 LONGEST = {"term": "\U0001d160" * 200, "definition": "\U00020000" * 1000}
 
@@ -15,15 +14,6 @@ def correct(id, body):
 
 def term(id):
     return json.loads(call(f"/senses/{id}")[1])["term"]
-
-
-def timed(name, work):
-    began = time.monotonic()
-    result = work()
-    seconds = time.monotonic() - began
-    print(f"{name}: {seconds:.3f} s", flush=True)
-    assert seconds < MOST_SECONDS, f"{name} took {seconds:.0f} s"
-    return result
 
 
 def hub(last_status):
@@ -54,7 +44,7 @@ def check():
     assert timed("the last of them approved", lambda: correct(approved, LONGEST)) == 409
     assert (term(pending), term(approved)) == (LONGEST["term"], "term")
 
-    reviewer = json.loads(call("/accounts/2/token", {})[1])["token"]
+    reviewer = reviewer_token()
     with ThreadPoolExecutor(16) as pool:
         statuses = pool.map(lambda id: correct(id, {"term": f"term {id}"}), typos)
         assert timed("100 corrections, 16 at a time", lambda: list(statuses)) == [200] * 100

@@ -1,4 +1,4 @@
-"""For the scripts that run the built server on a glossary that they load in bulk."""
+"""Helpers for the scripts that run the built server, often on a glossary that they load in bulk."""
 import itertools
 import json
 import os
@@ -24,6 +24,28 @@ def call(path, body=None, token=TOKEN, headers={}):
             return reply.status, reply.read()
     except urllib.error.HTTPError as refusal:
         return refusal.code, refusal.read()
+
+
+def reviewer_token():
+    """A new token for account 2, who is a reviewer."""
+    return json.loads(call("/accounts/2/token", {})[1])["token"]
+
+
+def timed(name, work):
+    """Returns what the work does, and fails if that takes too long."""
+    began = time.monotonic()
+    result = work()
+    seconds = time.monotonic() - began
+    print(f"{name}: {seconds:.3f} s", flush=True)
+    assert seconds < MOST_SECONDS, f"{name} took {seconds:.0f} s"
+    return result
+
+
+def timed_call(name, path, body=None, token=TOKEN, headers={}, statuses=(200, 201)):
+    """Returns the reply's JSON, and fails if the call is refused or takes too long."""
+    status, reply = timed(name, lambda: call(path, body, token, headers))
+    assert status in statuses, reply
+    return json.loads(reply)
 
 
 def wait_for_server():
@@ -80,13 +102,7 @@ def maze(size, targets):
 
 
 def translate(name, source, query, may_be_cut_short=False):
-    began = time.monotonic()
-    status, body = call(f"/senses/{source}/translations?{query}")
-    seconds = time.monotonic() - began
-    print(f"{name}: {status}, {len(body)} bytes in {seconds:.3f} s", flush=True)
-    assert status == 200, body
-    assert seconds < MOST_SECONDS, f"{name} took {seconds:.0f} s"
-    reply = json.loads(body)
+    reply = timed_call(name, f"/senses/{source}/translations?{query}", statuses=[200])
     assert may_be_cut_short or not reply["is_support_cut_short"], name
     assert may_be_cut_short or not reply["is_conflict_check_cut_short"], name
     return reply

@@ -2,10 +2,9 @@
 """Sends the built server the largest imports, alone, together and among other writes."""
 import json
 import threading
-import time
 from concurrent.futures import ThreadPoolExecutor
 
-from glossary import MOST_SECONDS, TOKEN, call, run
+from glossary import call, reviewer_token, run, timed_call
 
 HEADER = (
     "from_language,from_term,from_definition,from_register,relation,"
@@ -21,16 +20,6 @@ def sheet(name, term=None, rows=MOST_ROWS):
 
     text = HEADER + "".join(f"{side('en', n)},equal,{side('de', n)}\n" for n in range(rows))
     return text.encode().ljust(MOST_BYTES, b"\n")
-
-
-def timed(name, path, body=b"", token=TOKEN, headers={}):
-    began = time.monotonic()
-    status, reply = call(path, body, token, headers)
-    seconds = time.monotonic() - began
-    print(f"{name}: {status}, {len(reply)} bytes in {seconds:.3f} s", flush=True)
-    assert status in (200, 201), reply
-    assert seconds < MOST_SECONDS, f"{name} took {seconds:.0f} s"
-    return json.loads(reply)
 
 
 def added(reply):
@@ -49,16 +38,16 @@ def limits():
     # The server may hang up on a body that's too large, so this only says how large it will be.
     assert call("/imports", b"", headers={"content-length": str(MOST_BYTES + 1)})[0] == 413
     assert call("/senses", b"", headers={"content-length": "65537"})[0] == 413
-    assert added(timed("one row of commas", "/imports", HEADER.encode().ljust(MOST_BYTES, b","))) == (0, 0)
+    assert added(timed_call("one row of commas", "/imports", HEADER.encode().ljust(MOST_BYTES, b","))) == (0, 0)
 
 
 def largest(reviewer):
-    assert added(timed("dry run", "/imports?dry_run=true", sheet("a"))) == (10_000, 5000)
-    first = timed("largest", "/imports", sheet("a"))
+    assert added(timed_call("dry run", "/imports?dry_run=true", sheet("a"))) == (10_000, 5000)
+    first = timed_call("largest", "/imports", sheet("a"))
     assert added(first) == (10_000, 5000)
-    assert len(timed("again", "/imports", sheet("a"))["skipped"]) == 5000
-    assert len(timed("its links", f"/imports/{first['id']}/links", None)["items"]) > 0
-    assert timed("approval", f"/imports/{first['id']}/approve", token=reviewer) == {"changed": 5000}
+    assert len(timed_call("again", "/imports", sheet("a"))["skipped"]) == 5000
+    assert len(timed_call("its links", f"/imports/{first['id']}/links")["items"]) > 0
+    assert timed_call("approval", f"/imports/{first['id']}/approve", b"", reviewer) == {"changed": 5000}
 
 
 def lookalikes():
@@ -66,13 +55,13 @@ def lookalikes():
     ids = [add_sense(language, "same", "\U00020000" * 1000) for language in ["en", "de"] * 5]
 
     upload, key = sheet("b", term="same"), {"idempotency-key": "b"}
-    first = timed("largest reply", "/imports", upload, headers=key)
+    first = timed_call("largest reply", "/imports", upload, headers=key)
     assert [len(one["senses"]) for one in first["lookalikes"]] == [5] * 10_000
     for id in ids:
         assert call(f"/senses/{id}/correct", {"definition": "corrected"})[0] == 200
-    assert timed("its repeat", "/imports", upload, headers=key) == first
-    assert added(timed("among 10,000 of one spelling", "/imports", upload)) == (0, 0)
-    assert timed("withdrawal", f"/imports/{first['id']}/withdraw") == {"changed": 5000}
+    assert timed_call("its repeat", "/imports", upload, headers=key) == first
+    assert added(timed_call("among 10,000 of one spelling", "/imports", upload)) == (0, 0)
+    assert timed_call("withdrawal", f"/imports/{first['id']}/withdraw", b"") == {"changed": 5000}
 
 
 def farthest_lookalikes():
@@ -83,10 +72,10 @@ def farthest_lookalikes():
         add_sense(language, "far")
 
     key = {"idempotency-key": "far"}
-    first = timed("farthest rows", "/imports", upload, headers=key)
+    first = timed_call("farthest rows", "/imports", upload, headers=key)
     top, last = first["lookalikes"][0]["row"], first["lookalikes"][-1]
     assert (len(last["senses"]), last["rows"]) == (5, list(range(top, top + 5)))
-    assert timed("its repeat", "/imports", upload, headers=key) == first
+    assert timed_call("its repeat", "/imports", upload, headers=key) == first
 
 
 def corrected(reviewer):
@@ -94,21 +83,21 @@ def corrected(reviewer):
     hub = add_sense("fr", "hub")
     rows = "".join(f"{hub},equal,es,spoke {n},definition,clinical\n" for n in range(MOST_ROWS))
     header = "from_id,relation,to_language,to_term,to_definition,to_register\n"
-    id = timed("one hub", "/imports", (header + rows).encode())["id"]
+    id = timed_call("one hub", "/imports", (header + rows).encode())["id"]
     for n in range(100):
         assert call(f"/senses/{hub}/correct", {"term": f"hub {n}"})[0] == 200
     assert call(f"/senses/{hub + 1}/correct", {"term": "spoke"}, reviewer)[0] == 200
 
-    assert timed("the imports", "/imports", None)["items"][-1]["corrections"] == 101
-    links = timed("its links", f"/imports/{id}/links", None)["items"]
+    assert timed_call("the imports", "/imports")["items"][-1]["corrections"] == 101
+    links = timed_call("its links", f"/imports/{id}/links")["items"]
     assert [link["corrections"] for link in links[:2]] == [101, 100]
-    assert timed("approval", f"/imports/{id}/approve?corrections=101", token=reviewer) == {"changed": 4999}
+    assert timed_call("approval", f"/imports/{id}/approve?corrections=101", b"", reviewer) == {"changed": 4999}
 
 
 def together():
     upload = sheet("c")
     with ThreadPoolExecutor(2) as pool:
-        replies = pool.map(lambda _: timed("two at once", "/imports", upload), range(2))
+        replies = pool.map(lambda _: timed_call("two at once", "/imports", upload), range(2))
     assert sorted(map(added, replies)) == [(0, 0), (10_000, 5000)]
 
 
@@ -134,7 +123,7 @@ def among_other_writes():
 def check():
     call("/accounts", {"name": "Rex", "role": "reviewer"})
     limits()
-    reviewer = json.loads(call("/accounts/2/token", {})[1])["token"]
+    reviewer = reviewer_token()
     largest(reviewer)
     corrected(reviewer)
     lookalikes()

@@ -5,7 +5,7 @@ import json
 import time
 from concurrent.futures import ThreadPoolExecutor
 
-from glossary import call, clique, link, maze, run, save, sense, translate
+from glossary import call, clique, link, maze, reviewer_token, run, save, sense, translate
 
 CAPACITY = 20_000
 
@@ -84,7 +84,7 @@ def largest_reply():
 
 def review(count):
     """The database's rules are checked as one reviewer, who approved all the rest, approves more."""
-    token = json.loads(call("/accounts/2/token", {})[1])["token"]
+    token = reviewer_token()
     ids = []
     for n in range(count):
         status, body = call("/links", {"from_id": 10 * n + 3, "to_id": 10 * n + 4, "relation": "equal"})
