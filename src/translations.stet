@@ -138,13 +138,14 @@ fn suggest(
     (all.size, ranking.is_support_cut_short, ranking.is_conflict_check_cut_short, copy page)
   })
 
+  spec followed = network.followed(nearby.links, include_pending)
+  prove every candidate in shown { candidate.is_reached(source, followed, nearby.depth) }
+
   ids = shown.flat_map(candidate => suggestion.senses_named(candidate))
   rows = corrections.senses_as_of(reader, seen.last_correction)
   loaded = senses.Loaded(db.all<Sense>(senses.with_ids(rows, ids)))
   candidates = shown.map(candidate => suggestion.of(candidate, loaded))
 
-  spec followed = network.followed(nearby.links, include_pending)
-  prove every candidate in shown { candidate.is_reached(source, followed, nearby.depth) }
   prove every i, one in candidates { one.follows(source, followed) } by {
     suggestion.follows_as_shown(one, shown[i], source, followed, nearby.depth)
   }
