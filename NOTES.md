@@ -22,15 +22,14 @@
 - A candidate's route is its shortest, except that any approved route comes before one with a pending link, and then any certain route before an uncertain one. If equally good routes disagree, one that drifts is shown. `drift` is that of the route shown, even if an equally good one drifts less.
 - A route may pass through any language, including the source's and the target's, but never through one sense twice. `to` may be the source's own language, which finds the everyday word for a clinical one.
 - The order in which links were entered never decides whether a word is disputed, even if the check is cut short. It may decide which of the two routes is `route`.
-- Support takes the shortest remaining route each time, though another choice might count more. Unless it's cut short, counting stops only at 10, or when no independent route that agrees is left. Independent routes may share a language or a contributor.
+- Unless it's cut short, counting support stops only at 10, or when no independent route that agrees is left. Independent routes may share a language or a contributor.
 - Candidates with the same length and support are ordered approved first, then by less drift, and then oldest first.
-- `GET /translations` gives five senses to a page, and the first 20 candidates of each.
+- `GET /translations` gives five senses to a page.
 - A translation shows each sense as it was worded when the links were read.
 
 ### Senses and corrections
 
-- A term is one line of up to 200 characters, and a definition of up to 1,000. Each needs a character that can be seen.
-- A language is a tag such as `en` or `pt-BR`, in any case. `pt` and `pt-BR` are different languages.
+- A term is one line of up to 200 characters, and a definition of up to 1,000. Each needs a character that can be seen. A language is a tag such as `en` or `pt-BR`.
 - Looking up a term ignores case, outer spaces, the kind and number of spaces between words, and invisible characters such as direction marks. In any language, the apostrophes U+0027, U+2018, U+2019 and U+02BC are one sign, full-width forms (U+FF01 to U+FF5E) are their plain ones, and i, I, ı and İ are one letter. Other accents matter. A term is shown as it was entered.
 - A retired sense can still be read by its id, but isn't listed. Correcting it is a 409 even if it's sent the wording that it has.
 - A `null` term or definition in a correction is a 400. A 403 or a 404 comes before a 400, and a 400 before a 409.
@@ -46,7 +45,7 @@
 ### Imports
 
 - The header is a sheet's very first line, so a blank first line or an empty upload is a 400. So is a column with no name, and a row of data with more or fewer cells than the header, unless all its cells are empty.
-- Cells are trimmed of any kind of space. Column names, relations and registers are in lower case. A term or a definition is "exactly" a sense's only if it has the same characters, in the same case. So after a correction, a sheet that has the typo adds a new sense.
+- Cells are trimmed of any kind of space. Column names, relations and registers are in lower case. A term or a definition is "exactly" a sense's only if it has the same characters, in the same case.
 - An id names a sense that was stored before the import, and never one that an earlier row adds. A definition beside it isn't compared with a sense that its own row or a later one adds, but once that sense is stored, the same sheet is faulty.
 - A faulty row's `error` gives its first fault.
 - A dry run, or an upload that's refused, doesn't use up its `idempotency-key`. An upload that's repeated under its key shows its lookalikes as they were worded the first time.
